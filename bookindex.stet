@@ -2,9 +2,11 @@
 
 pub module
 
+import ./src/numbering
 import ./src/ranges
 
 pub type PageNumber = ranges.PageNumber
 
 pub type Part = ranges.Part
 pub type Range = ranges.Range
+pub type Shortening = numbering.Shortening
