@@ -2,18 +2,77 @@
 
 pub module
 
+import ./src/locators
 import ./src/numbering
 import ./src/ordering
+import ./src/outline
+import ./src/printing
 import ./src/ranges
 import ./src/terms
 
 pub type Term = terms.Term
 pub type TermError = terms.TermError
+pub type Locator = locators.Locator
+pub type PageError = locators.PageError
+pub type Entry = outline.Entry
+pub type Style = printing.Style
 pub type Part = ranges.Part
 pub type PageNumber = ranges.PageNumber
 pub type Range = ranges.Range
 pub type Shortening = numbering.Shortening
 pub type SortKey = ordering.SortKey
+
+// Collects terms and their pages, in any order. A call that fails changes nothing.
+pub type Builder { recorded: outline.Recorded }
+
+pub fn Builder.new() -> Builder {
+  claim result.recorded.is_empty()
+
+  Builder { recorded: Map() }
+}
+
+// Records that a term is mentioned, as in `add(["bread", "rye"], :span(12, 15))`.
+pub fn Builder.add(edit self, term: [Str], locator: Locator) fails TermError | PageError {
+  claim if fails { identical(self, old self) }
+  claim if succeeds {
+    adds(old @recorded, @recorded, terms.normalize(term), locators.to_range(locator, false))
+  }
+
+  @record(terms.normalize(term), locators.to_range(locator, is_main: false))
+}
+
+// Records a main discussion of a term. Its pages stay marked even if they're also added plainly.
+pub fn Builder.add_main(edit self, term: [Str], locator: Locator) fails TermError | PageError {
+  claim if fails { identical(self, old self) }
+  claim if succeeds {
+    adds(old @recorded, @recorded, terms.normalize(term), locators.to_range(locator, true))
+  }
+
+  @record(terms.normalize(term), locators.to_range(locator, is_main: true))
+}
+
+fn Builder.record(edit self, term: Term, range: Range) {
+  @recorded.get_or_insert(term, []).push(range)
+}
+
+// Whether the term has gained this range, and every other term is as it was.
+spec fn adds(before: outline.Recorded, after: outline.Recorded, term: Term, range: Range) -> Bool {
+  outline.ranges_of(after, term) == outline.ranges_of(before, term) + [range]
+    and every other: Term { other == term or after.get(other) == before.get(other) }
+}
+
+// Makes the index, with its headings in the given order, such as word_by_word.
+pub fn Builder.build(self, order: fn(Str) -> SortKey) -> Index {
+  claim outline.is_faithful(result.entries, @recorded)
+
+  Index { entries: outline.arrange(@recorded, order) }
+}
+
+// A finished index. Its entries are in the order in which they're printed.
+pub type Index { pub readonly entries: List<Entry> }
+
+// Returns a line for each letter and each entry, with main discussions between asterisks.
+pub fn Index.text(self, style: Style = Style {}) -> Text { printing.text(@entries, style) }
 
 // The usual sort order, in which "New York" comes before "Newark". It ignores case, accents and
 // most punctuation, and puts numbers in order of their values.

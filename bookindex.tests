@@ -1,0 +1,70 @@
+test "an index with nothing in it prints nothing" {
+  expect Builder().build(word_by_word).text() == ""
+}
+
+test "entries are sorted under letters, with their pages merged" {
+  var builder = Builder()
+  builder.add(["yeast"], :page(5))
+  builder.add(["bread"], :span(112, 115))
+  builder.add_main(["bread"], :page(113))
+  builder.add(["bread "], :page(116))
+  builder.add(["bread"], :page(5))
+  builder.add(["bread"], :front_span(2, 3))
+  builder.add(["bread"], :front_page(4))
+  builder.add(["Bagels"], :page(9))
+  expect builder.build(word_by_word).text(Style { shortening: :chicago }) == """
+    B
+    Bagels, 9
+    bread, ii–iv, 5, 112, *113*, 114–16
+
+    Y
+    yeast, 5
+
+    """
+}
+
+test "subentries nest under headings, even those that weren't recorded themselves" {
+  var builder = Builder()
+  builder.add(["bread", "wheat"], :page(4))
+  builder.add(["bread crumbs"], :page(5))
+  builder.add(["bread", "rye", "light"], :page(3))
+  builder.add(["bread", "rye", "dark"], :page(2))
+  expect builder.build(word_by_word).text() == """
+    B
+    bread
+      rye
+        dark, 2
+        light, 3
+      wheat, 4
+    bread crumbs, 5
+
+    """
+}
+
+fn swedish(heading: Str) -> SortKey {
+  if heading.starts_with("ö") {
+    SortKey { letter: "Ö", key: heading }
+  } else {
+    word_by_word(heading)
+  }
+}
+
+test "the caller's order places headings, subheadings and letters" {
+  var builder = Builder()
+  for heading in ["öl", "ost", "zon"] {
+    builder.add([heading], :page(1))
+    builder.add(["ost", heading], :page(2))
+  }
+
+  expect builder.build(swedish).text()
+    == "O\nost, 1\n  ost, 2\n  zon, 2\n  öl, 2\n\nZ\nzon, 1\n\nÖ\nöl, 1\n"
+}
+
+test "bad pages and terms are refused, and leave nothing behind" {
+  var builder = Builder()
+  expect builder.add(["bread"], :page(0)) fails PageError.below_one(0)
+  expect builder.add(["bread"], :span(5, 4)) fails PageError.backwards(5, 4)
+  expect builder.add_main(["bread"], :front_span(1, 4000)) fails PageError.no_roman_numeral(4000)
+  expect builder.add([], :page(1)) fails TermError.no_heading
+  expect builder.build(word_by_word).entries.is_empty()
+}

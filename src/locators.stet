@@ -1,0 +1,59 @@
+// Pages as a caller gives them.
+
+import ./ranges { Part, Range, last_front_page }
+
+// A span includes both its ends. One that runs from the front matter into the main pages has to be
+// given as two, since only the caller knows where the front matter ends.
+pub type Locator = page(Int) | span(Int, Int) | front_page(Int) | front_span(Int, Int)
+
+pub type PageError = below_one(Int) | backwards(Int, Int) | no_roman_numeral(Int)
+
+PageError is Shown {
+  fn text(self) -> Text {
+    match self {
+      :below_one(page) => "there's no page {page}, since pages start at 1"
+      :backwards(first, last) => "the span from {first} to {last} runs backwards"
+      :no_roman_numeral(page) => "front matter ends by page {last_front_page}, so it has no {page}"
+    }
+  }
+}
+
+pub spec fn Locator.has(self, part: Part, page: Int) -> Bool {
+  match self {
+    :page(only) => part == :body and page == only
+    :span(first, last) => part == :body and first <= page <= last
+    :front_page(only) => part == :front and page == only
+    :front_span(first, last) => part == :front and first <= page <= last
+  }
+}
+
+pub spec fn Locator.is_valid(self) -> Bool {
+  match self {
+    :page(only) => 1 <= only
+    :span(first, last) => 1 <= first <= last
+    :front_page(only) => 1 <= only <= 3999
+    :front_span(first, last) => 1 <= first <= last <= 3999
+  }
+}
+
+pub fn to_range(locator: Locator, is_main: Bool) -> Range fails PageError {
+  claim succeeds == locator.is_valid()
+  claim if succeeds { result.is_main == is_main }
+  claim if succeeds {
+    every part: Part {
+      every page: Int { result.has(part, page) == locator.has(part, page) }
+    }
+  }
+
+  (part, first, last) = match locator {
+    :page(page) => (Part.body, page, page)
+    :span(from, to) => (Part.body, from, to)
+    :front_page(page) => (Part.front, page, page)
+    :front_span(from, to) => (Part.front, from, to)
+  }
+
+  if first < 1 { fail :below_one(first) }
+  if last < first { fail :backwards(first, last) }
+  if part == :front and last > last_front_page { fail :no_roman_numeral(last) }
+  Range { part, first, last, is_main }
+}

@@ -1,0 +1,78 @@
+// Arranges what was recorded as a list of entries, in which each is followed by its subentries.
+
+import ./ordering { FiledTerm, SortKey }
+import ./ranges { Range, is_merged, same_pages }
+import ./terms { Term }
+
+// The ranges that were recorded for each term, before they're merged.
+pub type Recorded = Map<Term, List<Range>>
+
+// One line of an index.
+pub data Entry {
+  term: Term,
+  letter: Text,   // the letter heading that it's under
+  heading: Text,  // the part of the term that's printed on this line
+  depth: Size,    // 0 for a main entry, 1 for its subentries, and so on
+  parent: Size?,  // the position of the entry that this is a subentry of
+  ranges: List<Range>,
+}
+
+pub spec fn ranges_of(recorded: Recorded, term: Term) -> [Range] {
+  if recorded.get(term) is some(found) { found } else { [] }
+}
+
+// Whether each recorded term has an entry, and each entry has exactly its own term's pages.
+pub spec fn is_faithful(entries: [Entry], recorded: Recorded) -> Bool {
+  (every term, _ in recorded {
+    any entry in entries { entry.term == term }
+  })
+    and every entry in entries {
+      same_pages(entry.ranges, ranges_of(recorded, entry.term)) and is_merged(entry.ranges)
+    }
+}
+
+pub fn arrange(recorded: Recorded, order: fn(Str) -> SortKey) -> List<Entry> {
+  claim is_faithful(result, recorded)
+
+  nest(ordering.sort(listed_terms(recorded), order), recorded)
+}
+
+// Returns the terms that get a line: those that were recorded, and the headings above them.
+fn listed_terms(recorded: Recorded) -> List<Term> {
+  claim every term, _ in recorded { result.has(term) }
+
+  var listed = Set.of(recorded.keys())
+  for term, _ in recorded {
+    for size in 1..term.size { listed.add(copy term[..size]) }
+  }
+
+  listed.keys()
+}
+
+fn nest(sorted: [FiledTerm], recorded: Recorded) -> List<Entry> {
+  claim result.size == sorted.size and every i, entry in result { entry.term == sorted[i].term }
+  claim every entry in result {
+    same_pages(entry.ranges, ranges_of(recorded, entry.term)) and is_merged(entry.ranges)
+  }
+
+  // `open` has the positions of the latest entry and of those that it's nested in.
+  var entries = List<Entry>(), open = List<Size>()
+  for at, filed in sorted {
+    while open.last() is some(above) and not filed.term.starts_with(sorted[above].term) {
+      _ = open.pop()
+    }
+
+    entries.push(Entry {
+      term: filed.term,
+      letter: filed.letter,
+      heading: filed.term[filed.term.size - 1],
+      depth: open.size,
+      parent: open.last(),
+      ranges: if recorded.get(filed.term) is some(found) { ranges.merge(found) } else { [] },
+    })
+
+    open.push(at)
+  }
+
+  entries
+}
