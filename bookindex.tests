@@ -68,3 +68,29 @@ test "bad pages and terms are refused, and leave nothing behind" {
   expect builder.add([], :page(1)) fails TermError.no_heading
   expect builder.build(word_by_word).entries.is_empty()
 }
+
+test "a lone subentry is folded into its heading, at any level" {
+  var builder = Builder()
+  builder.add(["bread", "rye", "dark"], :page(2))
+  builder.add(["bread crumbs"], :page(3))
+  builder.add(["cake", "sponge", "baking"], :page(4))
+  builder.add(["cake", "sponge", "icing", "pink"], :page(5))
+  expect builder.build(word_by_word).text() == """
+    B
+    bread, rye, dark, 2
+    bread crumbs, 3
+
+    C
+    cake, sponge
+      baking, 4
+      icing, pink, 5
+
+    """
+}
+
+test "a heading with pages of its own keeps its lone subentry apart" {
+  var builder = Builder()
+  builder.add(["bread"], :page(1))
+  builder.add(["bread", "rye"], :page(2))
+  expect builder.build(word_by_word).text() == "B\nbread, 1\n  rye, 2\n"
+}

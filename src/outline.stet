@@ -11,7 +11,7 @@ pub type Recorded = Map<Term, List<Range>>
 pub data Entry {
   term: Term,
   letter: Text,   // the letter heading that it's under
-  heading: Text,  // the part of the term that's printed on this line
+  heading: Text,  // what's printed of the term, with any headings that were folded into it
   depth: Size,    // 0 for a main entry, 1 for its subentries, and so on
   parent: Size?,  // the position of the entry that this is a subentry of
   ranges: List<Range>,
@@ -37,13 +37,17 @@ pub fn arrange(recorded: Recorded, order: fn(Str) -> SortKey) -> List<Entry> {
   nest(ordering.sort(listed_terms(recorded), order), recorded)
 }
 
-// Returns the terms that get a line: those that were recorded, and the headings above them.
+// Returns the terms that get a line: those that were recorded, and the headings that have several
+// subentries. Any other heading is folded together with its lone subentry.
 fn listed_terms(recorded: Recorded) -> List<Term> {
   claim every term, _ in recorded { result.has(term) }
 
-  var listed = Set.of(recorded.keys())
+  var listed = Set.of(recorded.keys()), first_subheadings = Map<Term, Text>()
   for term, _ in recorded {
-    for size in 1..term.size { listed.add(copy term[..size]) }
+    for size in 1..term.size {
+      above: Term = copy term[..size]
+      if first_subheadings.get_or_insert(above, term[size]) != term[size] { listed.add(above) }
+    }
   }
 
   listed.keys()
@@ -62,12 +66,14 @@ fn nest(sorted: [FiledTerm], recorded: Recorded) -> List<Entry> {
       _ = open.pop()
     }
 
+    parent = open.last()
+    levels_above = if parent is some(above) { sorted[above].term.size } else { 0 }
     entries.push(Entry {
       term: filed.term,
       letter: filed.letter,
-      heading: filed.term[filed.term.size - 1],
+      heading: filed.term[levels_above..].join(", "),
       depth: open.size,
-      parent: open.last(),
+      parent,
       ranges: if recorded.get(filed.term) is some(found) { ranges.merge(found) } else { [] },
     })
 
