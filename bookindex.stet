@@ -6,6 +6,7 @@ import ./src/locators
 import ./src/numbering
 import ./src/ordering
 import ./src/outline
+import ./src/pointers
 import ./src/printing
 import ./src/ranges
 import ./src/terms
@@ -14,6 +15,8 @@ pub type Term = terms.Term
 pub type TermError = terms.TermError
 pub type Locator = locators.Locator
 pub type PageError = locators.PageError
+pub type Pointer = pointers.Pointer
+pub type PointerError = pointers.PointerError
 pub type Entry = outline.Entry
 pub type Style = printing.Style
 pub type Part = ranges.Part
@@ -22,13 +25,13 @@ pub type Range = ranges.Range
 pub type Shortening = numbering.Shortening
 pub type SortKey = ordering.SortKey
 
-// Collects terms and their pages, in any order. A call that fails changes nothing.
-pub type Builder { recorded: outline.Recorded }
+// Collects terms, their pages and pointers, in any order. A call that fails changes nothing.
+pub type Builder { recorded: outline.Recorded, pointers: List<Pointer> }
 
 pub fn Builder.new() -> Builder {
-  claim result.recorded.is_empty()
+  claim result.recorded.is_empty() and result.pointers.is_empty()
 
-  Builder { recorded: Map() }
+  Builder { recorded: Map(), pointers: [] }
 }
 
 // Records that a term is mentioned, as in `add(["bread", "rye"], :span(12, 15))`.
@@ -61,11 +64,27 @@ spec fn adds(before: outline.Recorded, after: outline.Recorded, term: Term, rang
     and every other: Term { other == term or after.get(other) == before.get(other) }
 }
 
-// Makes the index, with its headings in the given order, such as word_by_word.
-pub fn Builder.build(self, order: fn(Str) -> SortKey) -> Index {
-  claim outline.is_faithful(result.entries, @recorded)
+// Adds a pointer from one term to another, which needn't have been recorded yet. It's printed as
+// "See", or as "See also" if its entry has pages or subentries too.
+pub fn Builder.refer(edit self, from: [Str], to: [Str]) fails TermError {
+  claim if fails { identical(self, old self) }
+  claim every term: Term {
+    outline.ranges_of(@recorded, term) == outline.ranges_of(old @recorded, term)
+  }
 
-  Index { entries: outline.arrange(@recorded, order) }
+  pointer = Pointer { from: terms.normalize(from), to: terms.normalize(to) }
+  _ = @recorded.get_or_insert(pointer.from, [])
+  @pointers.push(pointer)
+}
+
+// Makes the index, with its headings in the given order, such as word_by_word. A pointer to an
+// entry that only points onward is followed to the end of the chain.
+pub fn Builder.build(self, order: fn(Str) -> SortKey) -> Index fails PointerError {
+  claim if succeeds { outline.is_faithful(result.entries, @recorded) }
+
+  var entries = outline.arrange(@recorded, order)
+  for at, references in pointers.resolve(entries, @pointers) { entries[at].references = references }
+  Index { entries }
 }
 
 // A finished index. Its entries are in the order in which they're printed.

@@ -4,7 +4,8 @@ import ./ordering { FiledTerm, SortKey }
 import ./ranges { Range, is_merged, same_pages }
 import ./terms { Term }
 
-// The ranges that were recorded for each term, before they're merged.
+// The ranges that were recorded for each term, before they're merged. A term that only has pointers
+// has an empty list.
 pub type Recorded = Map<Term, List<Range>>
 
 // One line of an index.
@@ -15,6 +16,7 @@ pub data Entry {
   depth: Size,    // 0 for a main entry, 1 for its subentries, and so on
   parent: Size?,  // the position of the entry that this is a subentry of
   ranges: List<Range>,
+  references: List<Size> = [],  // the positions of the entries that it refers the reader to
 }
 
 pub spec fn ranges_of(recorded: Recorded, term: Term) -> [Range] {
