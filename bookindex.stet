@@ -2,6 +2,8 @@
 
 pub module
 
+part proofs/bookindex
+
 import ./src/locators
 import ./src/numbering
 import ./src/ordering
@@ -27,6 +29,7 @@ pub type SortKey = ordering.SortKey
 
 // Collects terms, their pages and pointers, in any order. A call that fails changes nothing.
 pub type Builder { recorded: outline.Recorded, pointers: List<Pointer> }
+  claim every pointer in @pointers { @recorded.has(pointer.from) }
 
 pub fn Builder.new() -> Builder {
   claim result.recorded.is_empty() and result.pointers.is_empty()
@@ -80,15 +83,42 @@ pub fn Builder.refer(edit self, from: [Str], to: [Str]) fails TermError {
 // Makes the index, with its headings in the given order, such as word_by_word. A pointer to an
 // entry that only points onward is followed to the end of the chain.
 pub fn Builder.build(self, order: fn(Str) -> SortKey) -> Index fails PointerError {
+  claim if @pointers.is_empty() { succeeds }
   claim if succeeds { outline.is_faithful(result.entries, @recorded) }
 
+  // No pointer is dropped, or gets past with a target that isn't there.
+  claim if succeeds {
+    every pointer in @pointers {
+      (any entry in result.entries {
+        entry.term == pointer.from and not entry.references.is_empty()
+      }) and any entry in result.entries { entry.term.starts_with(pointer.to) }
+    }
+  }
+
+  // A reader is never sent into a group of terms that has no pages and no way out.
+  claim every group: List<Term> {
+    if @is_trap(group) and any pointer in @pointers { pointers.is_within(pointer.to, group) } {
+      fails
+    }
+  }
+
   var entries = outline.arrange(@recorded, order)
+  proof traps_have_no_pages(self, entries)
   for at, references in pointers.resolve(entries, @pointers) { entries[at].references = references }
   Index { entries }
 }
 
+spec fn Builder.is_trap(self, group: [Term]) -> Bool {
+  pointers.has_no_exit(group, @pointers) and every term, list in @recorded {
+    if pointers.is_within(term, group) { list.is_empty() }
+  }
+}
+
 // A finished index. Its entries are in the order in which they're printed.
 pub type Index { pub readonly entries: List<Entry> }
+  claim every at, entry in @entries {
+    every target in entry.references { pointers.is_useful_target(@entries, at, target) }
+  }
 
 // Returns a line for each letter and each entry, with main discussions between asterisks.
 pub fn Index.text(self, style: Style = Style {}) -> Text { printing.text(@entries, style) }

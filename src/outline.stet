@@ -33,8 +33,15 @@ pub spec fn is_faithful(entries: [Entry], recorded: Recorded) -> Bool {
     }
 }
 
+// Whether each subentry comes after its heading, and has a term that begins with the heading's.
+pub spec fn is_nested(entries: [Entry]) -> Bool {
+  every at, entry in entries {
+    if entry.parent is some(parent) { parent < at and entry.term.starts_with(entries[parent].term) }
+  }
+}
+
 pub fn arrange(recorded: Recorded, order: fn(Str) -> SortKey) -> List<Entry> {
-  claim is_faithful(result, recorded)
+  claim is_faithful(result, recorded) and is_nested(result)
 
   nest(ordering.sort(listed_terms(recorded), order), recorded)
 }
@@ -56,6 +63,7 @@ fn listed_terms(recorded: Recorded) -> List<Term> {
 }
 
 fn nest(sorted: [FiledTerm], recorded: Recorded) -> List<Entry> {
+  claim is_nested(result)
   claim result.size == sorted.size and every i, entry in result { entry.term == sorted[i].term }
   claim every entry in result {
     same_pages(entry.ranges, ranges_of(recorded, entry.term)) and is_merged(entry.ranges)
@@ -64,7 +72,12 @@ fn nest(sorted: [FiledTerm], recorded: Recorded) -> List<Entry> {
   // `open` has the positions of the latest entry and of those that it's nested in.
   var entries = List<Entry>(), open = List<Size>()
   for at, filed in sorted {
+    invariant is_nested(entries) and every above in open { above < at }
+    invariant entries.size == at and every i, entry in entries { entry.term == sorted[i].term }
+
     while open.last() is some(above) and not filed.term.starts_with(sorted[above].term) {
+      invariant every position in open { position < at }
+
       _ = open.pop()
     }
 
