@@ -4,6 +4,7 @@ pub module
 
 part proofs/bookindex
 
+import markup
 import ./src/locators
 import ./src/numbering
 import ./src/ordering
@@ -122,6 +123,10 @@ pub type Index { pub readonly entries: List<Entry> }
 
 // Returns a line for each letter and each entry, with main discussions between asterisks.
 pub fn Index.text(self, style: Style = Style {}) -> Text { printing.text(@entries, style) }
+
+// Returns a section for each letter, with the entries in nested lists. Main discussions are in
+// <strong>, and each cross-reference is a link.
+pub fn Index.html(self, style: Style = Style {}) -> Html { printing.html(@entries, style) }
 
 // The usual sort order, in which "New York" comes before "Newark". It ignores case, accents and
 // most punctuation, and puts numbers in order of their values.

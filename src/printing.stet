@@ -1,9 +1,15 @@
 // Prints an index's entries.
 
+import markup
 import ./numbering { Shortening }
 import ./outline { Entry }
 
-pub data Style { shortening: Shortening = :full, see: Text = "See", see_also: Text = "See also" }
+pub data Style {
+  shortening: Shortening = :full,
+  see: Text = "See",
+  see_also: Text = "See also",
+  id_prefix: Text = "index",  // starts each id in the HTML, so that two indexes can share a page
+}
 
 pub fn text(entries: [Entry], style: Style) -> Text {
   var output = ""
@@ -32,6 +38,53 @@ fn text_line(entries: [Entry], at: Size, style: Style) -> Text {
   "{line}{full_stop(entry)} {see_words(entries, at, style)} {targets.join("; ")}"
 }
 
+pub fn html(entries: [Entry], style: Style) -> Html {
+  var parts = List<Html>()
+  for at, entry in entries {
+    if starts_letter(entries, at) { parts.push("<section>\n<h2>{entry.letter}</h2>\n<ul>\n") }
+    parts.push("<li id=\"{style.id_prefix}-{at}\">{html_line(entries, at, style)}")
+    if has_subentries(entries, at) {
+      parts.push("\n<ul>\n")
+      continue
+    }
+
+    parts.push("</li>\n")
+    next_depth = entries.get(at + 1)?.depth else 0
+    for _ in next_depth..entry.depth { parts.push("</ul>\n</li>\n") }
+    if at + 1 == entries.size or starts_letter(entries, at + 1) {
+      parts.push("</ul>\n</section>\n")
+    }
+  }
+
+  "<div class=\"index\">\n{parts}</div>\n"
+}
+
+fn html_line(entries: [Entry], at: Size, style: Style) -> Html {
+  entry = entries[at]
+  var parts: List<Html> = ["{entry.heading}"]
+  for range in entry.ranges {
+    label = numbering.label(range, style.shortening)
+    parts.push(if range.is_main { ", <strong>{label}</strong>" } else { ", {label}" })
+  }
+
+  for count, target in entry.references {
+    parts.push(
+      if count > 0 {
+        "; "
+      } else {
+        "{full_stop(entry)} <em>{see_words(entries, at, style)}</em> "
+      }
+    )
+    parts.push("<a href=\"#{style.id_prefix}-{target}\">{full_name(entries, target)}</a>")
+  }
+
+  "{parts}"
+}
+
+fn has_subentries(entries: [Entry], at: Size) -> Bool {
+  entries.get(at + 1) is some(next) and next.parent == at
+}
+
 fn starts_letter(entries: [Entry], at: Size) -> Bool {
   at == 0 or entries[at].letter != entries[at - 1].letter
 }
@@ -42,8 +95,8 @@ fn full_stop(entry: Entry) -> Str {
 }
 
 fn see_words(entries: [Entry], at: Size, style: Style) -> Text {
-  has_subentries = entries.get(at + 1) is some(next) and next.parent == at
-  if has_subentries or not entries[at].ranges.is_empty() { style.see_also } else { style.see }
+  has_more = has_subentries(entries, at) or not entries[at].ranges.is_empty()
+  if has_more { style.see_also } else { style.see }
 }
 
 // Names an entry by the headings that a reader passes on the way to it, as in "bread: rye".
