@@ -40,7 +40,7 @@ pub fn Builder.new() -> Builder {
 
 // Records that a term is mentioned, as in `add(["bread", "rye"], :span(12, 15))`.
 pub fn Builder.add(edit self, term: [Str], locator: Locator) fails TermError | PageError {
-  claim if fails { identical(self, old self) }
+  claim if fails { identical(self, old self) } else { @pointers == old @pointers }
   claim if succeeds {
     adds(old @recorded, @recorded, terms.normalize(term), locators.to_range(locator, false))
   }
@@ -50,7 +50,7 @@ pub fn Builder.add(edit self, term: [Str], locator: Locator) fails TermError | P
 
 // Records a main discussion of a term. Its pages stay marked even if they're also added plainly.
 pub fn Builder.add_main(edit self, term: [Str], locator: Locator) fails TermError | PageError {
-  claim if fails { identical(self, old self) }
+  claim if fails { identical(self, old self) } else { @pointers == old @pointers }
   claim if succeeds {
     adds(old @recorded, @recorded, terms.normalize(term), locators.to_range(locator, true))
   }
@@ -72,6 +72,10 @@ spec fn adds(before: outline.Recorded, after: outline.Recorded, term: Term, rang
 // "See", or as "See also" if its entry has pages or subentries too.
 pub fn Builder.refer(edit self, from: [Str], to: [Str]) fails TermError {
   claim if fails { identical(self, old self) }
+  claim if succeeds {
+    @pointers == old @pointers + [Pointer { from: terms.normalize(from), to: terms.normalize(to) }]
+  }
+
   claim every term: Term {
     outline.ranges_of(@recorded, term) == outline.ranges_of(old @recorded, term)
   }

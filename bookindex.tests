@@ -94,3 +94,27 @@ test "a heading with pages of its own keeps its lone subentry apart" {
   builder.add(["bread", "rye"], :page(2))
   expect builder.build(word_by_word).text() == "B\nbread, 1\n  rye, 2\n"
 }
+
+test "the two built-in orders differ over spaces" {
+  var builder = Builder()
+  builder.add(["New York"], :page(1))
+  builder.add(["Newark"], :page(2))
+  expect builder.build(word_by_word).text() == "N\nNew York, 1\nNewark, 2\n"
+  expect builder.build(letter_by_letter).text() == "N\nNewark, 2\nNew York, 1\n"
+}
+
+fn refusal(term: [Str], locator: Locator) -> Text {
+  var builder = Builder()
+  builder.add(term, locator) catch e { return "{e}" }
+  "accepted"
+}
+
+test refusal {
+  ["a"], :front_page(3999) => "accepted"
+  ["a"], :front_page(4000) => "front matter ends by page 3999, so it has no 4000"
+  ["a"], :span(-2, 3)      => "there's no page -2, since pages start at 1"
+  ["a"], :span(121, 5)     => "the span from 121 to 5 runs backwards"
+  [], :page(1)             => "a term needs at least one heading"
+  ["a", " "], :page(1)     => `the term ["a", ""] has a blank heading`
+  ["a\u{1b}"], :page(1)    => `the term ["a\x1b"] has a control character`
+}

@@ -38,25 +38,39 @@ fn text_line(entries: [Entry], at: Size, style: Style) -> Text {
   "{line}{full_stop(entry)} {see_words(entries, at, style)} {targets.join("; ")}"
 }
 
+// A package's Html has to close each tag in the string that opens it. So this works from the last
+// entry to the first, which has an entry's subentries ready before the entry itself.
 pub fn html(entries: [Entry], style: Style) -> Html {
-  var parts = List<Html>()
-  for at, entry in entries {
-    if starts_letter(entries, at) { parts.push("<section>\n<h2>{entry.letter}</h2>\n<ul>\n") }
-    parts.push("<li id=\"{style.id_prefix}-{at}\">{html_line(entries, at, style)}")
-    if has_subentries(entries, at) {
-      parts.push("\n<ul>\n")
-      continue
+  var subentries = entries.map(_ => List<Html>())
+  var main_entries = List<Html>(), sections = List<Html>()
+  for at, entry in reverse entries {
+    nested: Html = if has_subentries(entries, at) {
+      "\n{drain_into_list(edit subentries[at])}"
+    } else {
+      ""
     }
 
-    parts.push("</li>\n")
-    next_depth = entries.get(at + 1)?.depth else 0
-    for _ in next_depth..entry.depth { parts.push("</ul>\n</li>\n") }
-    if at + 1 == entries.size or starts_letter(entries, at + 1) {
-      parts.push("</ul>\n</section>\n")
+    item: Html = "<li id=\"{style.id_prefix}-{at}\">{html_line(entries, at, style)}{nested}</li>\n"
+    if entry.parent is some(parent) {
+      subentries[parent].push(item)
+    } else {
+      main_entries.push(item)
+    }
+
+    if starts_letter(entries, at) {
+      list = drain_into_list(edit main_entries)
+      sections.push("<section>\n<h2>{entry.letter}</h2>\n{list}</section>\n")
     }
   }
 
-  "<div class=\"index\">\n{parts}</div>\n"
+  sections.reverse()
+  "<div class=\"index\">\n{sections}</div>\n"
+}
+
+fn drain_into_list(edit last_first: List<Html>) -> Html {
+  var items = replace(edit last_first, [])
+  items.reverse()
+  "<ul>\n{items}</ul>\n"
 }
 
 fn html_line(entries: [Entry], at: Size, style: Style) -> Html {

@@ -1,0 +1,39 @@
+// Indexes far more than any book has, in shapes that would stall or overflow a careless indexer.
+
+import bookindex { Builder, word_by_word }
+import random
+
+fn many_entries() {
+  var builder = Builder(), rng = random.new(1)
+  for count in 0..500_000 {
+    term = ["part {count % 10_000}", "size {count / 10_000 % 5}"]
+    builder.add([term[0], term[1]], :page(1 + rng.below(5000)))
+  }
+
+  index = builder.build(word_by_word)
+  if index.text().lines().size != 60_001 { panic("the text has the wrong number of lines") }
+  if index.html().text().count("<li ") != 60_000 { panic("the HTML has the wrong number of items") }
+}
+
+fn long_chain() {
+  var builder = Builder()
+  for step in 0..50_000 { builder.refer(["step {step}"], ["step {step + 1}"]) }
+  builder.add(["step 50000"], :span(1, Int.max_value()))
+  if builder.build(word_by_word).text().count("See step 50000\n") != 50_000 {
+    panic("the chain wasn't followed to its end")
+  }
+}
+
+fn deep_term() {
+  var builder = Builder()
+  builder.add(List.filled(1000, "a"), :page(1))
+  if builder.build(word_by_word).text() != "A\n{"a, ".repeat(1000)}1\n" {
+    panic("the levels weren't folded")
+  }
+}
+
+fn main() {
+  many_entries()
+  long_chain()
+  deep_term()
+}
