@@ -13,3 +13,17 @@
 5. Every cross-reference leads to another entry that exists and has pages to look up.
 6. Pointers that only lead to one another are refused.
 7. Entries come in my sort order, whatever order I recorded them in.
+
+## Other rules
+- Pages start at 1, and front matter ends by 3999, the last standard Roman numeral. A span that runs backwards is refused.
+- A span can't be given from the front matter into the main pages. The caller records its two halves.
+- Even two neighboring pages become a range, unless only one of them is a main discussion.
+- Headings are trimmed, each run of whitespace becomes one space, and accents are composed. Headings that differ in case are different entries.
+- A heading that's blank, or has a control character other than whitespace, is refused.
+- Headings whose sort keys tie go by their code points. A folded entry sorts by its first heading.
+- Letters come in the order of their first keys, and each is listed once.
+- The built-in orders list headings with no letter or digit under "Symbols", and then those that start with a digit under "0–9". A comma or an opening parenthesis sorts before a space, a hyphen or a slash counts as a space, and other punctuation is ignored.
+- Folding works at every level, and joins headings with a comma.
+- A chain of pointers ends at the first entry with pages, its own or its subentries'. An entry with none passes the reader on through its own pointers and its subentries'.
+- A loop of pointers is accepted if it has a way out to another entry with pages.
+- A cross-reference names its target as it's printed: `bread: rye` for a subentry, and `bread, rye` for a folded entry, even if the pointer only said `bread`. Targets are listed once each, in the index's order.
