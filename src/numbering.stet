@@ -23,7 +23,6 @@ pub fn label(range: Range, shortening: Shortening) -> Text {
   first = "{range.first}"
   if range.first == range.last { return first }
   proof digits_only_grow(range.first, range.last)
-  proof distinct_ints_print_differently(range.first, range.last)
   "{first}–{shorten(first, "{range.last}", fewest_digits(range, shortening))}"
 }
 

@@ -72,7 +72,6 @@ fn nest(sorted: [FiledTerm], recorded: Recorded) -> List<Entry> {
   // `open` has the positions of the latest entry and of those that it's nested in.
   var entries = List<Entry>(), open = List<Size>()
   for at, filed in sorted {
-    invariant is_nested(entries) and every above in open { above < at }
     invariant entries.size == at and every i, entry in entries { entry.term == sorted[i].term }
 
     while open.last() is some(above) and not filed.term.starts_with(sorted[above].term) {

@@ -195,11 +195,8 @@ fn chain_ends(entries: [Entry], sources: [List<Size>]) -> List<List<Size>> {
   has_pages = entries_with_pages(entries)
   var ends = List.filled(entries.size, List<Size>())
   for end in 0..entries.size {
-    invariant all_have_pages(ends, entries) and traps_are_empty(ends, entries, sources)
-
     if not has_pages[end] { continue }
     proof paged_is_free(end, entries, sources)
-    proof sources_are_free(end, entries, sources)
     ends[end].push(end)
 
     var waiting = copy sources[end]

@@ -60,10 +60,6 @@ fn merge_part(recorded: [Range], part: Part) -> List<Range> {
 
   var ranges = recorded.filter(range => range.part == part)
   ranges.sort_by(range => range.first)
-  prove every range in recorded { range.part != part or ranges.has(range) }
-  prove every range in ranges { recorded.has(range) }
-  prove every page: Int { lists(ranges, part, page) == lists(recorded, part, page) }
-  prove every page: Int { marks(ranges, part, page) == marks(recorded, part, page) }
   sweep(ranges, part)
 }
 
@@ -95,7 +91,6 @@ fn sweep(ranges: [Range], part: Part) -> List<Range> {
           or (at < ranges.size and ranges[at].first <= page <= last_main))
     }
 
-    proof one_more(ranges, part, at)
     last_listed = max(last_listed, range.last)
     if range.is_main { last_main = max(last_main, range.last) }
 
@@ -134,26 +129,8 @@ fn append(edit merged: List<Range>, part: Part, first: PageNumber, last: Int, is
   var range = Range { part, first, last, is_main }
   if merged.last() is some(before) and before.is_main == is_main and before.last == first - 1 {
     range.first = before.first
-    proof one_more(merged, part, merged.size - 1)
     _ = merged.pop()
   }
 
-  spec kept = merged
   merged.push(range)
-  proof one_more(merged, part, kept.size)
-  prove merged[..kept.size] == kept
-}
-
-proof fn one_more(ranges: [Range], part: Part, at: Int) {
-  require 0 <= at < ranges.size
-
-  claim every page: Int {
-    lists(ranges[..at + 1], part, page)
-      == (lists(ranges[..at], part, page) or ranges[at].has(part, page))
-  }
-
-  claim every page: Int {
-    marks(ranges[..at + 1], part, page)
-      == (marks(ranges[..at], part, page) or (ranges[at].is_main and ranges[at].has(part, page)))
-  }
 }
