@@ -54,6 +54,9 @@ fn listed_terms(recorded: Recorded) -> List<Term> {
   var listed = Set.of(recorded.keys()), first_subheadings = Map<Term, Text>()
   for term, _ in recorded {
     for size in 1..term.size {
+      // Stating this spares the prover a long search.
+      invariant every known, _ in recorded { listed.has(known) }
+
       above: Term = copy term[..size]
       if first_subheadings.get_or_insert(above, term[size]) != term[size] { listed.add(above) }
     }
