@@ -22,7 +22,7 @@
 - A heading that's blank, or has a control character other than whitespace, is refused.
 - Headings whose sort keys tie go by their code points. A folded entry sorts by its first heading.
 - Letters come in the order of their first keys, and each is listed once.
-- The built-in orders list headings with no letter or digit under "Symbols", and then those that start with a digit under "0–9". A comma or an opening parenthesis sorts before a space, a hyphen or a slash counts as a space, and other punctuation is ignored.
+- The built-in orders list headings with no letter or digit under "Symbols", and then those that start with a digit under "0–9". A comma or an opening parenthesis sorts before a space, a hyphen or a slash counts as a space, and other punctuation and invisible characters are ignored.
 - Folding works at every level, and joins headings with a comma.
 - A chain of pointers ends at the first entry with pages, its own or its subentries'. An entry with none passes the reader on through its own pointers and its subentries'.
 - A loop of pointers is accepted if it has a way out to another entry with pages.

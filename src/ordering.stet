@@ -48,15 +48,16 @@ pub fn word_by_word(heading: Str) -> SortKey { alphabetize(heading, between_word
 pub fn letter_by_letter(heading: Str) -> SortKey { alphabetize(heading, between_words: :nothing) }
 
 fn alphabetize(heading: Str, between_words: Gap) -> SortKey {
+  // Invisible characters go first, or one would split the number that it's in.
+  chars = text_search.fold(heading).chars.filter(c => not unicode.is_default_ignorable(c))
   var key = "", gap = Gap.nothing
-  chars = text_search.fold(heading).char_list()
   for run in chars.chunks_by(c => c.is_digit()) {
     for c in if run[0].is_digit() { number_key(run) } else { copy run } {
       if c is ',' | '(' {
         gap = :qualifier
       } else if divides_words(c) {
         if gap != :qualifier { gap = between_words }
-      } else if not (unicode.is_punctuation_or_symbol(c) or unicode.is_default_ignorable(c)) {
+      } else if not unicode.is_punctuation_or_symbol(c) {
         if not key.is_empty() { key.add(gap.mark) }
         key.push_char(c)
         gap = :nothing
@@ -64,6 +65,8 @@ fn alphabetize(heading: Str, between_words: Gap) -> SortKey {
     }
   }
 
+  // Unicode doesn't class "½" or a font's own glyph as a symbol, but a reader would.
+  if not key.chars.any(c => unicode.is_letter(c) or unicode.is_digit(c)) { key.clear() }
   SortKey { letter: letter_heading(key), key }
 }
 

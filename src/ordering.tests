@@ -29,6 +29,44 @@ test "letter headings" {
   expect headings.map(heading => word_by_word(heading).letter) == ["E", "O", "0–9", "Symbols", "Ω"]
 }
 
+// The heading's place in both built-in orders.
+fn places(heading: Str) -> (SortKey, SortKey) { (word_by_word(heading), letter_by_letter(heading)) }
+
+test "a slash, a hyphen or a dash counts as a space" {
+  divider = each("/", "-", "–", "—", " / ", "\u{a0}")
+  expect places("input{divider}output") == places("input output")
+  expect is_in_order(["input lag", "input{divider}output", "input port", "inputs"], word_by_word)
+}
+
+test "a comma or a parenthesis comes before a space, whatever is beside it" {
+  qualified = each("New,Zoe", "New, Zoe", "New , Zoe", "New (Zoe)", "New(-Zoe)")
+  expect is_in_order(["New", qualified, "New Age"], word_by_word)
+  expect is_in_order(["New", qualified, "New Age"], letter_by_letter)
+}
+
+test "other punctuation is ignored, and so is any at either end" {
+  expect places("ab{each(".", "'", "’", ")", ":", ";", "&", "+", "_")}c") == places("abc")
+  expect places(each("(abc)", "/abc/", "-abc,")) == places("abc")
+}
+
+test "an invisible character is ignored, even inside a number" {
+  invisible = each("\u{ad}", "\u{200b}", "\u{200d}", "\u{200e}", "\u{2060}", "\u{3164}", "\u{feff}")
+  heading = "M102, a bolt"
+  at = each(0..=heading.size)
+  expect places("{heading[..at]}{invisible}{heading[at..]}") == places(heading)
+}
+
+test "any two numbers go by their values" (a: u64, b: u64) {
+  expect (word_by_word("M{a} bolt").key < word_by_word("M{b} bolt").key) == (a < b)
+  expect (letter_by_letter("M{a} 9").key < letter_by_letter("M00{b} 9").key) == (a < b)
+}
+
+test "symbols come first, and then digits" {
+  symbol = each("&", "→", "🍞", "½", "\u{e000}", "#\u{fe0f}\u{20e3}")
+  filed = sort([["a"], ["7"], [symbol]], word_by_word)
+  expect filed.map(each => each.letter) == ["Symbols", "0–9", "A"]
+}
+
 test "subentries stay with their heading, even if another heading has the same key" {
   terms: List<Term> = [["Turkey"], ["Turkey", "west"], ["turkey"], ["turkey", "roast"]]
   expect sort(terms.reversed(), word_by_word).map(filed => filed.term) == terms
