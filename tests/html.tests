@@ -41,6 +41,22 @@ test "lists nest, main discussions are strong, and references are links" {
     """
 }
 
+test "the style reaches every id, link and range, and a full stop isn't doubled" {
+  var builder = Builder()
+  builder.refer(["Acme Inc."], ["firms", "tools", "anvils"])
+  builder.add(["firms"], :span(121, 125))
+  builder.add(["firms", "tools"], :page(2))
+  builder.add(["firms", "tools", "anvils"], :page(3))
+  style = Style { shortening: :oxford, see: "Voir", id_prefix: "names" }
+  printed = builder.build(word_by_word).html(style).into_text()
+  expect printed.lines().filter(line => line.starts_with("<li")) == [
+    `<li id="names-0">Acme Inc. <em>Voir</em> <a href="#names-3">firms: tools: anvils</a></li>`,
+    `<li id="names-1">firms, 121–5`,
+    `<li id="names-2">tools, 2`,
+    `<li id="names-3">anvils, 3</li>`,
+  ]
+}
+
 test "nothing that the caller gives can add a tag" {
   attack = "\"><script>&amp;"
   var builder = Builder()

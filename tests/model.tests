@@ -1,15 +1,46 @@
 // Compares the package with a slow, plain indexer. Here a term is a word such as "ab", in which
-// each letter is the heading of one level.
+// each letter stands for the heading of one level.
 
-import bookindex { Builder, Locator, Pointer, word_by_word }
+import bookindex {
+  Builder, Locator, Pointer, Shortening, SortKey, Style, letter_by_letter, word_by_word,
+}
 import html
 import random
 
 data Occurrence { term: Text, is_front: Bool, first: Int, last: Int, is_main: Bool }
-data Book { occurrences: List<Occurrence>, pointers: List<(Text, Text)> }
 
-const last_page = 8
+data Book {
+  occurrences: List<Occurrence> = [],
+  pointers: List<(Text, Text)> = [],
+  spellings: List<Text>,  // the headings that a, b and c stand for
+  first_page: Int,        // of the few main pages that the occurrences are on
+  order: Order,
+  style: Style,
+}
+
+type Order = word_by_word | letter_by_letter | longest_first | scattered_letters | all_tied
+
+fn Order.place(self, heading: Str) -> SortKey {
+  match self {
+    :word_by_word => word_by_word(heading)
+    :letter_by_letter => letter_by_letter(heading)
+    :longest_first => SortKey { letter: "{heading.size} bytes", key: "{99 - heading.size}" }
+    :scattered_letters => SortKey { letter: ["Even", "Odd"][heading.size % 2], key: heading }
+    :all_tied => SortKey { letter: "All", key: "" }
+  }
+}
+
+// With so few pages in each part, ranges often meet.
+const page_count = 8
 const numerals: List<Text> = ["i", "ii", "iii", "iv", "v", "vi", "vii", "viii"]
+
+// The conventions differ just after each of these.
+const first_pages = [1, 6, 16, 96, 100, 106, 116, 321, 996, 1096, 12_996]
+
+const all_spellings: List<Text> = [
+  "a", "b", "Acme Inc.", "etc.", "New", "new", "New York", "Newark", "New, Arthur", "éclair", "M3",
+  "M12", "3D", "<&>",
+]
 
 fn random_term(edit rng: random.Rng) -> Text {
   var term = ""
@@ -20,15 +51,35 @@ fn random_term(edit rng: random.Rng) -> Text {
   term
 }
 
+fn random_style(edit rng: random.Rng) -> Style {
+  if rng.below(6) == 0 { return Style {} }
+  Style {
+    shortening: Shortening.all[rng.below(Shortening.all.size)],
+    see: "Voir",
+    see_also: "Voir aussi",
+    id_prefix: ["names", "part-2", "índice & 100%"][rng.below(3)],
+  }
+}
+
 fn random_book(edit rng: random.Rng) -> Book {
-  var book = Book { occurrences: [], pointers: [] }
+  var spellings = copy all_spellings
+  rng.shuffle(edit spellings)
+  var book = Book {
+    spellings: spellings[..3],
+    first_page: first_pages[rng.below(first_pages.size)],
+    order: Order.all[rng.below(Order.all.size)],
+    style: random_style(edit rng),
+  }
+
   for _ in 0..rng.below(12) {
-    first = 1 + rng.below(last_page)
+    is_front = rng.below(4) == 0
+    skipped = rng.below(page_count)
+    first = book.start(is_front) + skipped
     book.occurrences.push(Occurrence {
       term: random_term(edit rng),
-      is_front: rng.below(4) == 0,
+      is_front,
       first,
-      last: first + rng.below(last_page - first + 1),
+      last: first + rng.below(page_count - skipped),
       is_main: rng.below(3) == 0,
     })
   }
@@ -44,6 +95,16 @@ fn random_book(edit rng: random.Rng) -> Book {
   book
 }
 
+fn Book.start(self, is_front: Bool) -> Int {
+  if is_front { 1 } else { @first_page }
+}
+
+fn Book.headings(self, term: Str) -> List<Str> { term.bytes.map(c => @spellings[c - 'a'][..]) }
+
+fn Book.last_heading(self, term: Str) -> Text { @headings(term)[term.size - 1] }
+
+fn Book.letter(self, term: Str) -> Text { @order.place(@headings(term)[0]).letter }
+
 fn Book.terms(self) -> List<Text> {
   @occurrences.map(each => each.term) + @pointers.map(p => p.0)
 }
@@ -51,7 +112,16 @@ fn Book.terms(self) -> List<Text> {
 fn Book.exists(self, term: Str) -> Bool { @terms().any(each => each.starts_with(term)) }
 
 fn Book.children(self, term: Str) -> List<Text> {
-  ["a", "b", "c"].map(letter => "{term}{letter}").filter(child => @exists(child))
+  ["a", "b", "c"]
+    .map(letter => "{term}{letter}")
+    .filter(child => @exists(child))
+    .sorted_by(child => (@order.place(@last_heading(child)).key, @last_heading(child)))
+}
+
+fn Book.letters(self) -> List<Text> { Set.of(@children("").map(term => @letter(term))).keys() }
+
+fn Book.under(self, letter: Str) -> List<Text> {
+  @children("").filter(term => @letter(term) == letter)
 }
 
 // The term on whose line this one is printed.
@@ -59,11 +129,18 @@ fn Book.line_of(self, term: Str) -> Text {
   if not @terms().has(term) and @children(term) is [only] { @line_of(only) } else { term }
 }
 
+// The terms of the lines that are printed for these terms and their subentries, in order.
+fn Book.flattened(self, terms: [Text]) -> List<Text> {
+  terms.flat_map(term => [@line_of(term)] + @flattened(@children(@line_of(term))))
+}
+
+fn Book.listed(self) -> List<Text> { @flattened(@letters().flat_map(letter => @under(letter))) }
+
 fn Book.name(self, term: Str) -> Text {
-  var name = Text(term[..1])
+  var name = @last_heading(term[..1])
   for size in 1..term.size {
     name.add(if @line_of(term[..size]) == term[..size] { ": " } else { ", " })
-    name.add(term[size..size + 1])
+    name.add(@headings(term)[size])
   }
 
   name
@@ -81,12 +158,33 @@ fn Book.targets(self, pointer: (Text, Text)) -> List<Text> {
   @follow(pointer.1, edit seen).filter(target => target != pointer.0)
 }
 
+fn Book.references(self, term: Str) -> List<Text> {
+  targets = @pointers.filter(p => p.0 == term).flat_map(p => @targets(p))
+  if targets.is_empty() { [] } else { @listed().filter(line => targets.has(line)) }
+}
+
+// Works out a range's second number by arithmetic, where the package compares digits.
+fn shortened(first: Int, last: Int, shortening: Shortening) -> Text {
+  var digits = match shortening {
+    :full => return "{last}"
+    :chicago if first <= 100 or first % 100 == 0 => return "{last}"
+    :chicago => if first / 10 % 10 == 0 { 1 } else { 2 }
+    :two_digits => 2
+    :oxford => if last / 10 % 10 == 1 { 2 } else { 1 }
+    :minimal => 1
+  }
+
+  while first / 10.pow(digits) != last / 10.pow(digits) { digits += 1 }
+  if last < 10.pow(digits) { "{last}" } else { (last % 10.pow(digits)).zero_pad(digits) }
+}
+
 fn Book.pages(self, term: Str) -> Text {
   var printed = ""
   for is_front in [true, false] {
     own = @occurrences.filter(each => each.term == term and each.is_front == is_front)
-    pages = List.filled_by(last_page, at => {
-      here = own.filter(each => each.first <= at + 1 <= each.last)
+    pages = List.filled_by(page_count, at => {
+      page = @start(is_front) + at
+      here = own.filter(each => each.first <= page <= each.last)
       mark = if here.is_empty() {
         "absent"
       } else if here.any(each => each.is_main) {
@@ -95,49 +193,67 @@ fn Book.pages(self, term: Str) -> Text {
         ""
       }
 
-      (mark, if is_front { numerals[at] } else { "{at + 1}" })
+      (mark, page)
     })
 
     for run in pages.chunks_by(page => page.0) {
       (mark, first) = run[0]
-      end = if run.size > 1 { "–{run[run.size - 1].1}" } else { "" }
-      if mark != "absent" { printed.add(", {mark}{first}{end}{mark}") }
+      label = @label(first, run[run.size - 1].1, is_front)
+      if mark != "absent" { printed.add(", {mark}{label}{mark}") }
     }
   }
 
   printed
 }
 
+fn Book.label(self, first: Int, last: Int, is_front: Bool) -> Text {
+  start = if is_front { numerals[first - 1] } else { "{first}" }
+  end = if is_front { numerals[last - 1] } else { shortened(first, last, @style.shortening) }
+  if first == last { start } else { "{start}–{end}" }
+}
+
 fn Book.lines(self, unfolded: Str, indent: Str) -> Text {
   term = @line_of(unfolded)
-  var printed = "{indent}{headings(term[unfolded.size - 1..]).join(", ")}{@pages(term)}"
-  targets = Set.of(@pointers.filter(p => p.0 == term).flat_map(p => @targets(p))).keys().sorted()
+  var printed = "{indent}{@headings(term[unfolded.size - 1..]).join(", ")}{@pages(term)}"
+  targets = @references(term)
   if not targets.is_empty() {
-    see = if @pages(term) == "" and @children(term).is_empty() { "See" } else { "See also" }
-    printed.add(". {see} {targets.map(target => @name(target)).join("; ")}")
+    see = if @pages(term) == "" and @children(term).is_empty() {
+      @style.see
+    } else {
+      @style.see_also
+    }
+
+    if not printed.ends_with(".") { printed.add(".") }
+    printed.add(" {see} {targets.map(target => @name(target)).join("; ")}")
   }
 
   "{printed}\n{@children(term).map(child => @lines(child, "{indent}  ")).join("")}"
 }
 
 fn Book.text(self) -> Text {
-  @children("").map(term => "{term.upper_ascii()}\n{@lines(term, "")}").join("\n")
+  @letters()
+    .map(letter => "{letter}\n{@under(letter).map(term => @lines(term, "")).join("")}")
+    .join("\n")
 }
 
-fn headings(term: Str) -> List<Str> { List.filled_by(term.size, at => term[at..at + 1]) }
+// For each cross-reference in turn, the position of the entry that it names.
+fn Book.links(self) -> List<Int?> {
+  listed = @listed()
+  listed.flat_map(term => @references(term)).map(target => listed.find(target))
+}
 
-fn as_pointers(pairs: [(Text, Text)]) -> List<Pointer> {
+fn Book.as_pointers(self, pairs: [(Text, Text)]) -> List<Pointer> {
   pairs.map(((from, to)) => {
     Pointer {
-      from: headings(from).map(each => Text(each)),
-      to: headings(to).map(each => Text(each)),
+      from: @headings(from).map(each => Text(each)),
+      to: @headings(to).map(each => Text(each)),
     }
   })
 }
 
 fn Book.builder(self) -> Builder {
   var builder = Builder()
-  for (from, to) in @pointers { builder.refer(headings(from), headings(to)) }
+  for (from, to) in @pointers { builder.refer(@headings(from), @headings(to)) }
   for each in @occurrences {
     locator: Locator = if each.is_front {
       :front_span(each.first, each.last)
@@ -146,28 +262,31 @@ fn Book.builder(self) -> Builder {
     }
 
     if each.is_main {
-      builder.add_main(headings(each.term), locator)
+      builder.add_main(@headings(each.term), locator)
     } else {
-      builder.add(headings(each.term), locator)
+      builder.add(@headings(each.term), locator)
     }
   }
 
   builder
 }
 
-// Reads the HTML as a browser would show it, and checks that each link leads to an id.
-fn shown_as_text(source: Str) -> Text {
-  var shown = "", open = List<Text>(), ids = Set<Text>(), links = List<Text>()
+// Reads the HTML as a browser would. Returns the text that it shows, and for each link, the
+// position of the item that it leads to.
+fn browse(source: Str, id_prefix: Str) -> (Text, List<Int?>) {
+  var shown = "", open = List<Text>(), ids = List<Text>(), links = List<Text>()
   for token in html.tokens(source) {
     match token {
       :start(tag) => {
         if tag.name == "h2" and shown != "" { shown.add("\n\n") }
         if tag.name == "li" {
           shown.add("\n{"  ".repeat(open.count(name => name == "li"))}")
+          id = tag.get("id") else ""
+          expect id.starts_with(id_prefix) and not ids.has(id)
+          ids.push(id)
         }
 
         if tag.name == "strong" { shown.add("*") }
-        if tag.get("id") is some(id) { expect ids.add("#{id}") }
         if tag.get("href") is some(link) { links.push(link) }
         open.push(tag.name)
       }
@@ -180,26 +299,28 @@ fn shown_as_text(source: Str) -> Text {
     }
   }
 
-  expect open.is_empty() and links.all(link => ids.has(link))
-  if shown == "" { "" } else { "{shown}\n" }
+  expect open.is_empty()
+  if shown != "" { shown.add("\n") }
+  (shown, links.map(link => ids.find_where(id => link.percent_decode() == "#{id}")))
 }
+
+fn Book.build(self) -> bookindex.Index { @builder().build(heading => @order.place(heading)) }
 
 test "an index, or its refusal, is the plain indexer's" (seed: u32) {
   var rng = random.new(seed)
   for _ in 0..20 {
     book = random_book(edit rng)
-    builder = book.builder()
     missing = book.pointers.filter(p => not book.exists(p.1))
     circular = book.pointers.filter(p => book.targets(p).is_empty())
     if not missing.is_empty() {
-      expect builder.build(word_by_word) fails :missing_target(found)
-        and found == as_pointers(missing)
+      expect book.build() fails :missing_target(found) and found == book.as_pointers(missing)
     } else if not circular.is_empty() {
-      expect builder.build(word_by_word) fails :circular(found) and found == as_pointers(circular)
+      expect book.build() fails :circular(found) and found == book.as_pointers(circular)
     } else {
-      index = builder.build(word_by_word)
-      expect index.text() == book.text()
-      expect shown_as_text(index.html().text()) == book.text()
+      index = book.build()
+      text = book.text()
+      expect index.text(book.style) == text
+      expect browse(index.html(book.style).text(), book.style.id_prefix) == (text, book.links())
     }
   }
 }
