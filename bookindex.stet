@@ -40,6 +40,7 @@ pub fn Builder.new() -> Builder {
 
 // Records that a term is mentioned, as in `add(["bread", "rye"], :span(12, 15))`.
 pub fn Builder.add(edit self, term: [Str], locator: Locator) fails TermError | PageError {
+  claim succeeds == (terms.is_valid(term) and locator.is_valid())
   claim if fails { identical(self, old self) } else { @pointers == old @pointers }
   claim if succeeds {
     adds(old @recorded, @recorded, terms.normalize(term), locators.to_range(locator, false))
@@ -50,6 +51,7 @@ pub fn Builder.add(edit self, term: [Str], locator: Locator) fails TermError | P
 
 // Records a main discussion of a term. Its pages stay marked even if they're also added plainly.
 pub fn Builder.add_main(edit self, term: [Str], locator: Locator) fails TermError | PageError {
+  claim succeeds == (terms.is_valid(term) and locator.is_valid())
   claim if fails { identical(self, old self) } else { @pointers == old @pointers }
   claim if succeeds {
     adds(old @recorded, @recorded, terms.normalize(term), locators.to_range(locator, true))
@@ -71,6 +73,7 @@ spec fn adds(before: outline.Recorded, after: outline.Recorded, term: Term, rang
 // Adds a pointer from one term to another, which needn't have been recorded yet. It's printed as
 // "See", or as "See also" if its entry has pages or subentries too.
 pub fn Builder.refer(edit self, from: [Str], to: [Str]) fails TermError {
+  claim succeeds == (terms.is_valid(from) and terms.is_valid(to))
   claim if fails { identical(self, old self) }
   claim if succeeds {
     @pointers == old @pointers + [Pointer { from: terms.normalize(from), to: terms.normalize(to) }]
@@ -78,6 +81,13 @@ pub fn Builder.refer(edit self, from: [Str], to: [Str]) fails TermError {
 
   claim every term: Term {
     outline.ranges_of(@recorded, term) == outline.ranges_of(old @recorded, term)
+  }
+
+  // The term that points gets an entry, but being pointed to doesn't make one.
+  claim if succeeds {
+    every term: Term {
+      @recorded.has(term) == ((old @recorded).has(term) or term == terms.normalize(from))
+    }
   }
 
   pointer = Pointer { from: terms.normalize(from), to: terms.normalize(to) }

@@ -17,12 +17,27 @@ TermError is Shown {
   }
 }
 
-// Headings that print alike have to be one entry, so this trims each, makes each run of whitespace
-// one space, and composes accents. That also keeps a heading from adding a line to a text index.
+// Whether there's a heading, and each one shows something and has no control character once it's
+// tidied.
+pub spec fn is_valid(headings: [Str]) -> Bool {
+  headings.size > 0 and every heading in headings { is_readable(tidy(heading)) }
+}
+
+spec fn is_readable(heading: Str) -> Bool {
+  (any c in heading.chars { c != ' ' and not unicode.is_default_ignorable(c) })
+    and every c in heading.chars { unicode.category(c) != :control }
+}
+
 pub fn normalize(headings: [Str]) -> Term fails TermError {
+  claim succeeds == is_valid(headings)
+  claim if succeeds {
+    result.size == headings.size
+      and every level, heading in headings { result[level] == tidy(heading) }
+  }
+
   if headings.is_empty() { fail :no_heading }
 
-  term = headings.map(heading => unicode.nfc(unicode.words(heading).join(" ")))
+  term = headings.map(heading => tidy(heading))
   if term.any(heading => is_blank(heading)) { fail :blank_heading(term) }
 
   // These print as nothing, or give orders to a terminal.
@@ -32,6 +47,10 @@ pub fn normalize(headings: [Str]) -> Term fails TermError {
 
   term
 }
+
+// Headings that print alike have to be one entry, so this trims each, makes each run of whitespace
+// one space, and composes accents. That also keeps a heading from adding a line to a text index.
+fn tidy(heading: Str) -> Text { unicode.nfc(unicode.words(heading).join(" ")) }
 
 fn is_blank(heading: Str) -> Bool {
   heading.chars.all(c => c == ' ' or unicode.is_default_ignorable(c))
