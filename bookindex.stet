@@ -2,6 +2,10 @@
 
 pub module
 
+// A function that takes a sort order is checked again in each user's program, so its guards
+// shouldn't need claims. test/as_a_user.sh tries that.
+must only panic explicitly
+
 part proofs/bookindex
 
 import markup
@@ -106,7 +110,7 @@ pub fn Builder.build(self, order: fn(Str) -> SortKey) -> Index fails PointerErro
     every pointer in @pointers {
       (any entry in result.entries {
         entry.term == pointer.from and not entry.references.is_empty()
-      }) and any entry in result.entries { entry.term.starts_with(pointer.to) }
+      }) and any entry in result.entries { pointer.to.is_prefix_of(entry.term) }
     }
   }
 
@@ -131,6 +135,7 @@ spec fn Builder.is_trap(self, group: [Term]) -> Bool {
 
 // A finished index. Its entries are in the order in which they're printed.
 pub type Index { pub readonly entries: List<Entry> }
+  claim outline.is_linked(@entries)
   claim every at, entry in @entries {
     every target in entry.references { pointers.is_useful_target(@entries, at, target) }
   }

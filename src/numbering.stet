@@ -57,6 +57,8 @@ spec fn read_back(first: [u8], written: [u8]) -> [u8] {
 
 // Leaves out the digits at the start of `last` that `first` has too.
 fn shorten(first: Str, last: Str, fewest: Size?) -> Text {
+  proved require last.is_ascii()
+
   claim if first.size <= last.size { read_back(first, result) == last }
   claim if first != last and last.size > 0 { result.size > 0 }
 

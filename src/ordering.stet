@@ -17,23 +17,61 @@ pub fn sort(terms: [Term], order: fn(Str) -> SortKey) -> List<FiledTerm> {
     any filed in result { filed.term == term }
   }
 
-  var keys = Map<Text, SortKey>()
-  for term in terms {
-    for heading in term { _ = keys.get_or_insert_by(heading, () => order(heading)) }
+  sort_by_keys(terms, keys_of(terms, order))
+}
+
+fn sort_by_keys(terms: [Term], keys: Map<Text, SortKey>) -> List<FiledTerm> {
+  proved require every term in terms { has_keys(keys, term) }
+
+  claim every term in terms {
+    any filed in result { filed.term == term }
   }
 
-  var filed = terms.map(term => FiledTerm { letter: keys[term[0]].letter, term })
-  filed.sort_by(each => each.term.map(heading => (keys[heading].key[..], heading[..])))
+  var filings = terms.map(term => file(term, keys))
+  filings.sort_by(filing => filing.levels[..])
 
   // An order may scatter a letter's keys. They're gathered where its first one falls, since a
   // reader would miss those under a second heading.
   var letter_ranks = Map<Text, Int>()
-  for each in filed {
-    _ = letter_ranks.get_or_insert(each.letter, letter_ranks.size)
+  for filing in filings {
+    _ = letter_ranks.get_or_insert(filing.letter, letter_ranks.size)
   }
 
-  filed.sort_by(each => letter_ranks[each.letter])
-  filed
+  filings.sort_by(filing => letter_ranks[filing.letter])
+  filings.map(filing => FiledTerm { letter: filing.letter, term: filing.term })
+}
+
+// A term while it's being sorted. Each level has a heading's key, and then its spelling.
+type Filing { term: read Term, letter: Str, levels: List<(Str, Str)> }
+
+fn file(term: Term, keys: Map<Text, SortKey>) -> Filing {
+  proved require has_keys(keys, term)
+
+  levels = term.map(heading => (keys[heading].key[..], heading[..]))
+  Filing { term, letter: keys[term[0]].letter, levels }
+}
+
+// Asks the order about each heading just once.
+fn keys_of(terms: [Term], order: fn(Str) -> SortKey) -> Map<Text, SortKey> {
+  claim every term in terms { has_keys(result, term) }
+
+  var keys = Map<Text, SortKey>()
+  for done, term in terms {
+    invariant every earlier in terms[..done] { has_keys(keys, earlier) }
+
+    for level, heading in term {
+      invariant every earlier in terms[..done] { has_keys(keys, earlier) }
+      invariant has_keys(keys, term[..level])
+
+      _ = keys.get_or_insert_by(heading, () => order(heading))
+    }
+  }
+
+  keys
+}
+
+spec fn has_keys(keys: Map<Text, SortKey>, term: [Text]) -> Bool {
+  every heading in term { keys.has(heading) }
 }
 
 // What comes between two words in a key. They're in sorting order, and before any digit or letter.

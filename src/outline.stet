@@ -36,12 +36,23 @@ pub spec fn is_faithful(entries: [Entry], recorded: Recorded) -> Bool {
 // Whether each subentry comes after its heading, and has a term that begins with the heading's.
 pub spec fn is_nested(entries: [Entry]) -> Bool {
   every at, entry in entries {
-    if entry.parent is some(parent) { parent < at and entry.term.starts_with(entries[parent].term) }
+    if entry.parent is some(parent) {
+      parent < at and entries[parent].term.is_prefix_of(entry.term)
+    }
+  }
+}
+
+// Whether each position that an entry holds is an entry's, with headings before their subentries.
+pub spec fn is_linked(entries: [Entry]) -> Bool {
+  every at, entry in entries {
+    (every target in entry.references { target < entries.size })
+      and if entry.parent is some(parent) { parent < at }
   }
 }
 
 pub fn arrange(recorded: Recorded, order: fn(Str) -> SortKey) -> List<Entry> {
   claim is_faithful(result, recorded) and is_nested(result)
+  claim is_linked(result)
 
   nest(ordering.sort(listed_terms(recorded), order), recorded)
 }
@@ -67,6 +78,7 @@ fn listed_terms(recorded: Recorded) -> List<Term> {
 
 fn nest(sorted: [FiledTerm], recorded: Recorded) -> List<Entry> {
   claim is_nested(result)
+  claim is_linked(result)
   claim result.size == sorted.size and every i, entry in result { entry.term == sorted[i].term }
   claim every entry in result {
     same_pages(entry.ranges, ranges_of(recorded, entry.term)) and is_merged(entry.ranges)

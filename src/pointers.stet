@@ -25,7 +25,9 @@ fn listed(pointers: [Pointer]) -> Text {
 
 // Whether an entry has pages, of its own or in its subentries.
 pub spec fn has_pages_under(entries: [Entry], term: [Text]) -> Bool {
-  any entry in entries { entry.term.starts_with(term) and not entry.ranges.is_empty() }
+  any entry in entries {
+    term.is_prefix_of(entry.term) and not entry.ranges.is_empty()
+  }
 }
 
 // Whether there's an entry at that position, other than the one at `from`, that has pages.
@@ -35,7 +37,7 @@ pub spec fn is_useful_target(entries: [Entry], from: Int, target: Int) -> Bool {
 
 // Whether a term is one of a group, or a subentry of one.
 pub spec fn is_within(term: [Text], group: [Term]) -> Bool {
-  any member in group { term.starts_with(member) }
+  any member in group { member.is_prefix_of(term) }
 }
 
 // Whether the pointers from a group of terms all lead back into it.
@@ -58,8 +60,9 @@ pub fn resolve(entries: [Entry], pointers: [Pointer]) -> List<List<Size>> fails 
     any entry in entries { entry.term == pointer.from }
   }
 
+  claim if succeeds { result.size == entries.size }
   claim if succeeds {
-    result.size == entries.size and every at, targets in result {
+    every at, targets in result {
       every target in targets { is_useful_target(entries, at, target) }
     }
   }
@@ -74,7 +77,7 @@ pub fn resolve(entries: [Entry], pointers: [Pointer]) -> List<List<Size>> fails 
 
   claim if succeeds {
     every pointer in pointers {
-      any entry in entries { entry.term.starts_with(pointer.to) }
+      any entry in entries { pointer.to.is_prefix_of(entry.term) }
     }
   }
 
@@ -194,6 +197,7 @@ fn chain_ends(entries: [Entry], sources: [List<Size>]) -> List<List<Size>> {
 
   has_pages = entries_with_pages(entries)
   var ends = List.filled(entries.size, List<Size>())
+  var latest = List.filled(entries.size, -1)  // the end that last reached each entry
   for end in 0..entries.size {
     if not has_pages[end] { continue }
     proof paged_is_free(end, entries, sources)
@@ -205,7 +209,8 @@ fn chain_ends(entries: [Entry], sources: [List<Size>]) -> List<List<Size>> {
       invariant every from in waiting { is_free(from, entries, sources) }
 
       proof sources_are_free(at, entries, sources)
-      if has_pages[at] or ends[at].last() == end { continue }
+      if has_pages[at] or latest[at] == end { continue }
+      latest[at] = end
       ends[at].push(end)
       waiting.extend(sources[at])
     }

@@ -2,7 +2,7 @@
 
 import markup
 import ./numbering { Shortening }
-import ./outline { Entry }
+import ./outline { Entry, is_linked }
 
 pub data Style {
   shortening: Shortening = :full,
@@ -12,6 +12,8 @@ pub data Style {
 }
 
 pub fn text(entries: [Entry], style: Style) -> Text {
+  proved require is_linked(entries)
+
   var output = ""
   for at, entry in entries {
     if starts_letter(entries, at) {
@@ -26,6 +28,9 @@ pub fn text(entries: [Entry], style: Style) -> Text {
 }
 
 fn text_line(entries: [Entry], at: Size, style: Style) -> Text {
+  require at < entries.size
+  proved require is_linked(entries)
+
   entry = entries[at]
   var line = "  ".repeat(entry.depth) + entry.heading
   for range in entry.ranges {
@@ -41,6 +46,8 @@ fn text_line(entries: [Entry], at: Size, style: Style) -> Text {
 // A package's Html has to close each tag in the string that opens it. So this works from the last
 // entry to the first, which has an entry's subentries ready before the entry itself.
 pub fn html(entries: [Entry], style: Style) -> Html {
+  proved require is_linked(entries)
+
   var subentries = entries.map(_ => List<Html>())
   var main_entries = List<Html>(), sections = List<Html>()
   for at, entry in reverse entries {
@@ -74,6 +81,9 @@ fn drain_into_list(edit last_first: List<Html>) -> Html {
 }
 
 fn html_line(entries: [Entry], at: Size, style: Style) -> Html {
+  require at < entries.size
+  proved require is_linked(entries)
+
   entry = entries[at]
   var parts: List<Html> = ["{entry.heading}"]
   for range in entry.ranges {
@@ -100,6 +110,8 @@ fn has_subentries(entries: [Entry], at: Size) -> Bool {
 }
 
 fn starts_letter(entries: [Entry], at: Size) -> Bool {
+  require at < entries.size
+
   at == 0 or entries[at].letter != entries[at - 1].letter
 }
 
@@ -109,12 +121,17 @@ fn full_stop(entry: Entry) -> Str {
 }
 
 fn see_words(entries: [Entry], at: Size, style: Style) -> Text {
+  require at < entries.size
+
   has_more = has_subentries(entries, at) or not entries[at].ranges.is_empty()
   if has_more { style.see_also } else { style.see }
 }
 
 // Names an entry by the headings that a reader passes on the way to it, as in "bread: rye".
 fn full_name(entries: [Entry], at: Size) -> Text {
+  require at < entries.size
+  proved require is_linked(entries)
+
   var headings = List<Str>(), next: Size? = at
   while next is some(position) {
     headings.push(entries[position].heading)

@@ -4,7 +4,7 @@ part of pointers
 
 // Whether each term's position is that of an entry which begins with it.
 spec fn is_placed(positions: Map<Term, Size>, entries: [Entry]) -> Bool {
-  every term, at in positions { at < entries.size and entries[at].term.starts_with(term) }
+  every term, at in positions { at < entries.size and term.is_prefix_of(entries[at].term) }
 }
 
 // Whether each entry's own term leads to an entry with exactly that term.
@@ -18,8 +18,8 @@ spec fn finds_all(positions: Map<Term, Size>, entries: [Entry], count: Int) -> B
 
 // Whether a reader can go in one step from one term to the other.
 spec fn leads_to(from: [Text], to: [Text], pointers: [Pointer]) -> Bool {
-  to.starts_with(from)
-    or any pointer in pointers { pointer.from == from and to.starts_with(pointer.to) }
+  from.is_prefix_of(to)
+    or any pointer in pointers { pointer.from == from and pointer.to.is_prefix_of(to) }
 }
 
 // Whether a reader who is within the group has no way to come to an entry outside it.
@@ -56,7 +56,7 @@ spec fn all_have_pages(ends: [List<Size>], entries: [Entry]) -> Bool {
 }
 
 proof fn within_is_inherited(term: [Text], heading: [Text], group: [Term]) {
-  claim if term.starts_with(heading) and is_within(heading, group) { is_within(term, group) }
+  claim if heading.is_prefix_of(term) and is_within(heading, group) { is_within(term, group) }
 }
 
 proof fn no_exit_is_closed(
