@@ -105,6 +105,14 @@ pub fn Builder.build(self, order: fn(Str) -> SortKey) -> Index fails PointerErro
   claim if @pointers.is_empty() { succeeds }
   claim if succeeds { outline.is_faithful(result.entries, @recorded) }
 
+  // The entries are sorted by what the order says of their headings.
+  claim if succeeds {
+    any keys: ordering.Keys {
+      (every heading, key in keys { key == order(heading) })
+        and outline.is_sorted(result.entries, keys)
+    }
+  }
+
   // No pointer is dropped, or gets past with a target that isn't there.
   claim if succeeds {
     every pointer in @pointers {
@@ -122,8 +130,10 @@ pub fn Builder.build(self, order: fn(Str) -> SortKey) -> Index fails PointerErro
   }
 
   var entries = outline.arrange(@recorded, order)
+  spec arranged = entries
   proof traps_have_no_pages(self, entries)
   for at, references in pointers.resolve(entries, @pointers) { entries[at].references = references }
+  prove outline.terms_of(entries) == outline.terms_of(arranged)
   Index { entries }
 }
 

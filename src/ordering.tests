@@ -1,7 +1,11 @@
+fn sort_in(terms: [Term], order: fn(Str) -> SortKey) -> List<FiledTerm> {
+  sort(terms, keys_of(terms, order))
+}
+
 // Sorts the headings from the opposite order, and says whether they came back as they were.
 fn is_in_order(headings: [Str], order: fn(Str) -> SortKey) -> Bool {
   terms: List<Term> = headings.map(heading => [Text(heading)])
-  sort(terms.reversed(), order).map(filed => filed.term) == terms
+  sort_in(terms.reversed(), order).map(filed => filed.term) == terms
 }
 
 test "word by word, a space comes before any letter" {
@@ -63,17 +67,17 @@ test "any two numbers go by their values" (a: u64, b: u64) {
 
 test "symbols come first, and then digits" {
   symbol = each("&", "→", "🍞", "½", "\u{e000}", "#\u{fe0f}\u{20e3}")
-  filed = sort([["a"], ["7"], [symbol]], word_by_word)
+  filed = sort_in([["a"], ["7"], [symbol]], word_by_word)
   expect filed.map(each => each.letter) == ["Symbols", "0–9", "A"]
 }
 
 test "subentries stay with their heading, even if another heading has the same key" {
   terms: List<Term> = [["Turkey"], ["Turkey", "west"], ["turkey"], ["turkey", "roast"]]
-  expect sort(terms.reversed(), word_by_word).map(filed => filed.term) == terms
+  expect sort_in(terms.reversed(), word_by_word).map(filed => filed.term) == terms
 }
 
 test "a letter is listed once, even if the order scatters its keys" {
   filed =
-    sort([["a"], ["bb"], ["c"]], heading => SortKey { letter: "{heading.size}", key: heading })
+    sort_in([["a"], ["bb"], ["c"]], heading => SortKey { letter: "{heading.size}", key: heading })
   expect filed.map(each => "{each.letter}:{each.term[0]}") == ["1:a", "1:c", "2:bb"]
 }

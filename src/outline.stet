@@ -1,6 +1,6 @@
 // Arranges what was recorded as a list of entries, in which each is followed by its subentries.
 
-import ./ordering { FiledTerm, SortKey }
+import ./ordering { FiledTerm, Keys, SortKey }
 import ./ranges { Range, is_merged, same_pages }
 import ./terms { Term }
 
@@ -33,6 +33,15 @@ pub spec fn is_faithful(entries: [Entry], recorded: Recorded) -> Bool {
     }
 }
 
+pub spec fn terms_of(entries: [Entry]) -> [Term] { entries.map(entry => entry.term) }
+
+// Whether the entries are in the order that these keys give, and each is under its own letter.
+pub spec fn is_sorted(entries: [Entry], keys: Keys) -> Bool {
+  ordering.is_in_order(terms_of(entries), keys) and every entry in entries {
+    ordering.has_keys(keys, entry.term) and entry.letter == ordering.letter_of(entry.term, keys)
+  }
+}
+
 // Whether each subentry comes after its heading, and has a term that begins with the heading's.
 pub spec fn is_nested(entries: [Entry]) -> Bool {
   every at, entry in entries {
@@ -53,14 +62,28 @@ pub spec fn is_linked(entries: [Entry]) -> Bool {
 pub fn arrange(recorded: Recorded, order: fn(Str) -> SortKey) -> List<Entry> {
   claim is_faithful(result, recorded) and is_nested(result)
   claim is_linked(result)
+  claim any keys: Keys {
+    (every heading, key in keys { key == order(heading) }) and is_sorted(result, keys)
+  }
 
-  nest(ordering.sort(listed_terms(recorded), order), recorded)
+  listed = listed_terms(recorded)
+  keys = ordering.keys_of(listed, order)
+  sorted = ordering.sort(listed, keys)
+  entries = nest(sorted, recorded)
+  prove terms_of(entries) == ordering.terms_of(sorted)
+  prove every at, entry in entries { listed.has(entry.term) } by {
+    prove terms_of(entries)[at] == entry.term
+  }
+
+  prove is_sorted(entries, keys)
+  entries
 }
 
 // Returns the terms that get a line: those that were recorded, and the headings that have several
 // subentries. Any other heading is folded together with its lone subentry.
 fn listed_terms(recorded: Recorded) -> List<Term> {
   claim every term, _ in recorded { result.has(term) }
+  claim ordering.is_distinct(result)
 
   var listed = Set.of(recorded.keys()), first_subheadings = Map<Term, Text>()
   for term, _ in recorded {
@@ -79,7 +102,10 @@ fn listed_terms(recorded: Recorded) -> List<Term> {
 fn nest(sorted: [FiledTerm], recorded: Recorded) -> List<Entry> {
   claim is_nested(result)
   claim is_linked(result)
-  claim result.size == sorted.size and every i, entry in result { entry.term == sorted[i].term }
+  claim result.size == sorted.size and every i, entry in result {
+    entry.term == sorted[i].term and entry.letter == sorted[i].letter
+  }
+
   claim every entry in result {
     same_pages(entry.ranges, ranges_of(recorded, entry.term)) and is_merged(entry.ranges)
   }
@@ -87,7 +113,9 @@ fn nest(sorted: [FiledTerm], recorded: Recorded) -> List<Entry> {
   // `open` has the positions of the latest entry and of those that it's nested in.
   var entries = List<Entry>(), open = List<Size>()
   for at, filed in sorted {
-    invariant entries.size == at and every i, entry in entries { entry.term == sorted[i].term }
+    invariant entries.size == at and every i, entry in entries {
+      entry.term == sorted[i].term and entry.letter == sorted[i].letter
+    }
 
     while open.last() is some(above) and not filed.term.starts_with(sorted[above].term) {
       invariant every position in open { position < at }
