@@ -105,6 +105,16 @@ pub fn Builder.build(self, order: fn(Str) -> SortKey) -> Index fails PointerErro
   claim if @pointers.is_empty() { succeeds }
   claim if succeeds { outline.is_faithful(result.entries, @recorded) }
 
+  // No term is made up or listed twice, and a lone subentry is folded into its heading.
+  claim if succeeds {
+    outline.are_lines_of(outline.terms_of(result.entries), @recorded)
+  }
+
+  claim if succeeds { ordering.is_distinct(outline.terms_of(result.entries)) }
+  claim if succeeds {
+    outline.is_nested(result.entries) and outline.is_folded(result.entries)
+  }
+
   // The entries are sorted by what the order says of their headings.
   claim if succeeds {
     any keys: ordering.Keys {

@@ -56,6 +56,17 @@ spec fn starts_letter(terms: [Term], at: Int, keys: Keys) -> Bool {
   not (0 < at < terms.size and letter_of(terms[at - 1], keys) == letter_of(terms[at], keys))
 }
 
+// Whether no term is there twice, and each is directly followed by all of its subentries.
+pub spec fn is_grouped(terms: [Term]) -> Bool {
+  every i in 0..terms.size {
+    every j in 0..terms.size {
+      if i != j and terms[i].is_prefix_of(terms[j]) {
+        i < j and terms[i].is_prefix_of(terms[j - 1])
+      }
+    }
+  }
+}
+
 pub spec fn is_distinct(terms: [Term]) -> Bool { terms.all_distinct(term => term) }
 
 pub spec fn terms_of(filed: [FiledTerm]) -> [Term] { filed.map(each => each.term) }
@@ -87,7 +98,9 @@ pub fn sort(terms: [Term], keys: Keys) -> List<FiledTerm> {
 
   claim is_permutation(terms_of(result), terms)
   claim every filed in result { filed.letter == letter_of(filed.term, keys) }
-  claim if is_distinct(terms) { is_in_order(terms_of(result), keys) }
+  claim if is_distinct(terms) {
+    is_in_order(terms_of(result), keys) and is_grouped(terms_of(result))
+  }
 
   var filings = terms.map(term => file(term, keys))
   prove filed_terms(filings) == terms
@@ -109,8 +122,11 @@ pub fn sort(terms: [Term], keys: Keys) -> List<FiledTerm> {
   filed.sort_by(each => firsts[each.letter])
   proof permutation_map(filed, scattered, each => each.term)
   proof permutation_transitive(terms_of(filed), terms_of(scattered), terms)
-  prove if is_distinct(terms) { is_in_order(terms_of(filed), keys) } by {
+  prove if is_distinct(terms) {
+    is_in_order(terms_of(filed), keys) and is_grouped(terms_of(filed))
+  } by {
     gathered_is_in_order(filed, scattered, firsts, keys)
+    ordered_is_grouped(terms_of(filed), keys)
   }
 
   filed

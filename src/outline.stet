@@ -1,5 +1,7 @@
 // Arranges what was recorded as a list of entries, in which each is followed by its subentries.
 
+part proofs/outline
+
 import ./ordering { FiledTerm, Keys, SortKey }
 import ./ranges { Range, is_merged, same_pages }
 import ./terms { Term }
@@ -42,13 +44,63 @@ pub spec fn is_sorted(entries: [Entry], keys: Keys) -> Bool {
   }
 }
 
-// Whether each subentry comes after its heading, and has a term that begins with the heading's.
+// Whether two terms have their first `size` headings in common, and then have different ones.
+pub spec fn branch_at(a: [Text], b: [Text], size: Int) -> Bool {
+  0 < size < min(a.size, b.size) and a[..size] == b[..size] and a[size] != b[size]
+}
+
+// Whether a term was recorded, or is a heading at which two that were recorded branch.
+pub spec fn needs_line(term: Term, recorded: Recorded) -> Bool {
+  recorded.has(term) or any a, _ in recorded {
+    any b, _ in recorded { branch_at(a, b, term.size) and a[..term.size] == term }
+  }
+}
+
+// Whether these are exactly the terms that need a line.
+pub spec fn are_lines_of(terms: [Term], recorded: Recorded) -> Bool {
+  (every term in terms { needs_line(term, recorded) })
+    and (every term, _ in recorded { terms.has(term) })
+    and every a, _ in recorded {
+      every b, _ in recorded {
+        every size in 1..a.size {
+          if branch_at(a, b, size) {
+            any term in terms { term == a[..size] }
+          }
+        }
+      }
+    }
+}
+
+// Whether each entry's parent is the nearest of the entries that its term begins with, all of which
+// come before it. So no term is there twice.
 pub spec fn is_nested(entries: [Entry]) -> Bool {
   every at, entry in entries {
-    if entry.parent is some(parent) {
+    (if entry.parent is some(parent) {
       parent < at and entries[parent].term.is_prefix_of(entry.term)
+    })
+      and every above, other in entries {
+        if above != at and other.term.is_prefix_of(entry.term) {
+          entry.parent is some(parent) and above <= parent
+        }
+      }
+  }
+}
+
+// Whether each entry is one step further in than its parent, and shows the rest of its term.
+pub spec fn is_folded(entries: [Entry]) -> Bool {
+  every entry in entries {
+    if entry.parent is some(parent) {
+      entries.get(parent) is some(above) and shows(entry, above.depth + 1, above.term.size)
+    } else {
+      shows(entry, 0, 0)
     }
   }
+}
+
+spec fn shows(entry: Entry, depth: Int, levels_above: Int) -> Bool {
+  entry.depth == depth
+    and 0 <= levels_above <= entry.term.size
+    and entry.heading == entry.term[levels_above..].join(", ")
 }
 
 // Whether each position that an entry holds is an entry's, with headings before their subentries.
@@ -60,8 +112,10 @@ pub spec fn is_linked(entries: [Entry]) -> Bool {
 }
 
 pub fn arrange(recorded: Recorded, order: fn(Str) -> SortKey) -> List<Entry> {
-  claim is_faithful(result, recorded) and is_nested(result)
   claim is_linked(result)
+  claim is_faithful(result, recorded)
+  claim are_lines_of(terms_of(result), recorded)
+  claim is_nested(result) and is_folded(result)
   claim any keys: Keys {
     (every heading, key in keys { key == order(heading) }) and is_sorted(result, keys)
   }
@@ -76,6 +130,7 @@ pub fn arrange(recorded: Recorded, order: fn(Str) -> SortKey) -> List<Entry> {
   }
 
   prove is_sorted(entries, keys)
+  proof reordered_lines(terms_of(entries), listed, recorded)
   entries
 }
 
@@ -83,13 +138,27 @@ pub fn arrange(recorded: Recorded, order: fn(Str) -> SortKey) -> List<Entry> {
 // subentries. Any other heading is folded together with its lone subentry.
 fn listed_terms(recorded: Recorded) -> List<Term> {
   claim every term, _ in recorded { result.has(term) }
-  claim ordering.is_distinct(result)
+  claim ordering.is_distinct(result) and are_lines_of(result, recorded)
 
-  var listed = Set.of(recorded.keys()), first_subheadings = Map<Term, Text>()
-  for term, _ in recorded {
+  terms = recorded.keys()
+  var listed = Set.of(terms), first_subheadings = Map<Term, Text>()
+  for done, term in terms {
+    invariant every known, _ in recorded { listed.has(known) }
+    invariant every line in listed { needs_line(line, recorded) }
+    invariant were_recorded(first_subheadings, recorded)
+    invariant every earlier in terms[..done] {
+      is_noted(earlier, earlier.size, first_subheadings, listed)
+    }
+
     for size in 1..term.size {
-      // Stating this spares the prover a long search.
       invariant every known, _ in recorded { listed.has(known) }
+      invariant every line in listed { needs_line(line, recorded) }
+      invariant were_recorded(first_subheadings, recorded)
+      invariant every earlier in terms[..done] {
+        is_noted(earlier, earlier.size, first_subheadings, listed)
+      }
+
+      invariant is_noted(term, size, first_subheadings, listed)
 
       above: Term = copy term[..size]
       if first_subheadings.get_or_insert(above, term[size]) != term[size] { listed.add(above) }
@@ -100,8 +169,9 @@ fn listed_terms(recorded: Recorded) -> List<Term> {
 }
 
 fn nest(sorted: [FiledTerm], recorded: Recorded) -> List<Entry> {
-  claim is_nested(result)
   claim is_linked(result)
+  claim is_folded(result)
+  claim if ordering.is_grouped(ordering.terms_of(sorted)) { is_nested(result) }
   claim result.size == sorted.size and every i, entry in result {
     entry.term == sorted[i].term and entry.letter == sorted[i].letter
   }
@@ -110,6 +180,8 @@ fn nest(sorted: [FiledTerm], recorded: Recorded) -> List<Entry> {
     same_pages(entry.ranges, ranges_of(recorded, entry.term)) and is_merged(entry.ranges)
   }
 
+  spec is_grouped = ordering.is_grouped(ordering.terms_of(sorted))
+
   // `open` has the positions of the latest entry and of those that it's nested in.
   var entries = List<Entry>(), open = List<Size>()
   for at, filed in sorted {
@@ -117,8 +189,15 @@ fn nest(sorted: [FiledTerm], recorded: Recorded) -> List<Entry> {
       entry.term == sorted[i].term and entry.letter == sorted[i].letter
     }
 
+    invariant is_linked(entries)
+    invariant is_folded(entries)
+    invariant is_path(open, entries)
+    invariant if is_grouped { has_headings(open, sorted, at, at - 1) }
+    invariant if is_grouped { is_nested(entries) }
+
     while open.last() is some(above) and not filed.term.starts_with(sorted[above].term) {
-      invariant every position in open { position < at }
+      invariant is_path(open, entries)
+      invariant if is_grouped { has_headings(open, sorted, at, at) }
 
       _ = open.pop()
     }

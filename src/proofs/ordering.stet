@@ -122,3 +122,36 @@ proof fn gathered_is_in_order(
 proof fn precedes_is_transitive(a: [Text], b: [Text], c: [Text], keys: Keys) {
   claim if precedes(a, b, keys) and precedes(b, c, keys) { precedes(a, c, keys) }
 }
+
+proof fn only_subentries_come_between(
+  heading: [Text],
+  between: [Text],
+  subentry: [Text],
+  keys: Keys,
+) {
+  require heading.is_prefix_of(subentry)
+
+  claim not precedes(subentry, heading, keys)
+  claim if precedes(heading, between, keys) and precedes(between, subentry, keys) {
+    heading.is_prefix_of(between)
+  }
+}
+
+proof fn ordered_is_grouped(terms: [Term], keys: Keys) {
+  require is_in_order(terms, keys), every term in terms { term.size > 0 }
+
+  claim is_grouped(terms)
+
+  prove every i in 0..terms.size {
+    every j in 0..terms.size {
+      if i != j and terms[i].is_prefix_of(terms[j]) {
+        i < j and terms[i].is_prefix_of(terms[j - 1])
+      }
+    }
+  } by {
+    prove terms[i][0] == terms[j][0]
+    prove letter_of(terms[i], keys) == letter_of(terms[j], keys)
+    only_subentries_come_between(terms[i], terms[max(j - 1, 0)], terms[j], keys)
+    prove i < j
+  }
+}
