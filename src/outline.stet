@@ -86,28 +86,31 @@ pub spec fn is_nested(entries: [Entry]) -> Bool {
   }
 }
 
-// Whether each entry is one step further in than its parent, and shows the rest of its term.
+// Whether each entry shows the headings of its term that its parent's doesn't have.
 pub spec fn is_folded(entries: [Entry]) -> Bool {
   every entry in entries {
     if entry.parent is some(parent) {
-      entries.get(parent) is some(above) and shows(entry, above.depth + 1, above.term.size)
+      entries.get(parent) is some(above) and shows_from(entry, above.term.size)
     } else {
-      shows(entry, 0, 0)
+      shows_from(entry, 0)
     }
   }
 }
 
-spec fn shows(entry: Entry, depth: Int, levels_above: Int) -> Bool {
-  entry.depth == depth
-    and 0 <= levels_above <= entry.term.size
-    and entry.heading == entry.term[levels_above..].join(", ")
+spec fn shows_from(entry: Entry, level: Int) -> Bool {
+  0 <= level <= entry.term.size and entry.heading == entry.term[level..].join(", ")
 }
 
-// Whether each position that an entry holds is an entry's, with headings before their subentries.
+// Whether each position that an entry holds is an entry's, and each subentry comes after its
+// parent and is one step further in.
 pub spec fn is_linked(entries: [Entry]) -> Bool {
   every at, entry in entries {
     (every target in entry.references { target < entries.size })
-      and if entry.parent is some(parent) { parent < at }
+      and if entry.parent is some(parent) {
+        parent < at and entry.depth == entries[parent].depth + 1
+      } else {
+        entry.depth == 0
+      }
   }
 }
 

@@ -2,6 +2,7 @@
 
 part proofs/pointers
 
+import ./chains
 import ./outline { Entry, is_nested }
 import ./terms { Term }
 
@@ -185,8 +186,6 @@ fn sources_of(
   sources
 }
 
-// Returns, for each entry, where a reader who is sent to it first finds pages. That's the entry
-// itself if it has any. Working back from each such entry follows a long chain only once.
 fn chain_ends(entries: [Entry], sources: [List<Size>]) -> List<List<Size>> {
   proved require is_nested(entries) and sources.size == entries.size
   proved require every list in sources {
@@ -196,23 +195,17 @@ fn chain_ends(entries: [Entry], sources: [List<Size>]) -> List<List<Size>> {
   claim all_have_pages(result, entries) and traps_are_empty(result, entries, sources)
 
   has_pages = entries_with_pages(entries)
-  var ends = List.filled(entries.size, List<Size>())
-  var latest = List.filled(entries.size, -1)  // the end that last reached each entry
-  for end in 0..entries.size {
-    if not has_pages[end] { continue }
-    proof paged_is_free(end, entries, sources)
-    ends[end].push(end)
-
-    var waiting = copy sources[end]
-    while waiting.pop() is some(at) {
-      invariant all_have_pages(ends, entries) and traps_are_empty(ends, entries, sources)
-      invariant every from in waiting { is_free(from, entries, sources) }
-
-      proof sources_are_free(at, entries, sources)
-      if has_pages[at] or latest[at] == end { continue }
-      latest[at] = end
-      ends[at].push(end)
-      waiting.extend(sources[at])
+  ends = chains.ends(has_pages, sources)
+  prove every at, list in ends {
+    every end in list { has_pages[end] and is_free(at, entries, sources) }
+  } by {
+    prove chains.is_among(end, list)
+    prove every steps: chains.Steps {
+      if chains.reaches_within(at, end, steps.count, has_pages, sources) {
+        has_pages[end] and is_free(at, entries, sources)
+      }
+    } by {
+      reaching_is_free(at, end, steps.count, has_pages, entries, sources)
     }
   }
 

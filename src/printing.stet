@@ -132,10 +132,13 @@ fn full_name(entries: [Entry], at: Size) -> Text {
   require at < entries.size
   proved require is_linked(entries)
 
-  var headings = List<Str>(), next: Size? = at
-  while next is some(position) {
+  var headings: List<Str> = [entries[at].heading], position = at
+  for climbed in 0..entries[at].depth {
+    invariant 0 <= position < entries.size
+      and entries[position].depth + climbed == entries[at].depth
+
+    position = entries[position].parent else never
     headings.push(entries[position].heading)
-    next = entries[position].parent
   }
 
   headings.reversed().join(": ")

@@ -14,7 +14,7 @@ status=0
 stet add "$package" books/bookindex > ../added.txt 2>&1 || status=$?
 cat ../added.txt
 [ "$status" -eq 3 ]
-if grep -E 'unproved|NOT PROVED' ../added.txt; then exit 1; fi
+if grep -E 'unproved|may not terminate|NOT PROVED' ../added.txt; then exit 1; fi
 echo '  may use Html' >> package.stet
 
 rm -f src/main.tests

@@ -87,3 +87,38 @@ proof fn sources_are_free(at: Int, entries: [Entry], sources: [List<Size>]) {
 
   claim every from in sources[at] { is_free(from, entries, sources) }
 }
+
+proof fn reaching_is_free(
+  at: Int,
+  end: Int,
+  steps: Int,
+  has_pages: [Bool],
+  entries: [Entry],
+  sources: [List<Size>],
+) {
+  require 0 <= at < entries.size,
+    has_pages.size == entries.size,
+    chains.is_graph(sources, entries.size)
+  require every i, entry in entries {
+    if has_pages[i] { has_pages_under(entries, entry.term) }
+  }
+
+  require chains.reaches_within(at, end, steps, has_pages, sources)
+  decreases steps
+
+  claim has_pages.get(end) == true and is_free(at, entries, sources)
+
+  if has_pages[at] {
+    paged_is_free(at, entries, sources)
+  } else {
+    prove every next in 0..sources.size {
+      if chains.is_among(at, sources[next])
+          and chains.reaches_within(next, end, steps - 1, has_pages, sources) {
+        has_pages.get(end) == true and is_free(at, entries, sources)
+      }
+    } by {
+      reaching_is_free(next, end, steps - 1, has_pages, entries, sources)
+      sources_are_free(next, entries, sources)
+    }
+  }
+}
