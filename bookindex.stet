@@ -9,6 +9,7 @@ must only panic explicitly
 part proofs/bookindex
 
 import markup
+import ./src/chains
 import ./src/locators
 import ./src/numbering
 import ./src/ordering
@@ -16,6 +17,7 @@ import ./src/outline
 import ./src/pointers
 import ./src/printing
 import ./src/ranges
+import ./src/reading
 import ./src/terms
 
 pub type Term = terms.Term
@@ -123,6 +125,13 @@ pub fn Builder.build(self, order: fn(Str) -> SortKey) -> Index fails PointerErro
     }
   }
 
+  // Only a bad pointer is refused, and the cross-references are just where the pointers lead.
+  claim succeeds == every pointer in @pointers { reading.is_good(pointer, @recorded, @pointers) }
+  claim if succeeds { reading.are_followed(result.entries, @recorded, @pointers) }
+  claim if succeeds {
+    every entry in result.entries { pointers.is_rising(entry.references) }
+  }
+
   // No pointer is dropped, or gets past with a target that isn't there.
   claim if succeeds {
     every pointer in @pointers {
@@ -141,10 +150,20 @@ pub fn Builder.build(self, order: fn(Str) -> SortKey) -> Index fails PointerErro
 
   var entries = outline.arrange(@recorded, order)
   spec arranged = entries
-  proof traps_have_no_pages(self, entries)
-  for at, references in pointers.resolve(entries, @pointers) { entries[at].references = references }
+  proof no_good_pointer_enters_a_trap(self)
+  attach(edit entries, pointers.resolve(entries, @pointers, proof_only(@recorded)))
   prove outline.terms_of(entries) == outline.terms_of(arranged)
+  prove outline.is_outline_of(entries, @recorded)
+  prove reading.are_followed(entries, @recorded, @pointers)
+  proof references_are_useful(self, entries)
+  proof no_good_pointer_is_dropped(self, entries)
   Index { entries }
+}
+
+fn attach(edit entries: List<Entry>, references: [List<Size>]) {
+  proved require references.size == entries.size
+
+  for at, targets in references { entries[at].references = targets }
 }
 
 spec fn Builder.is_trap(self, group: [Term]) -> Bool {

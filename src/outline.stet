@@ -114,6 +114,12 @@ pub spec fn is_linked(entries: [Entry]) -> Bool {
   }
 }
 
+pub spec fn is_outline_of(entries: [Entry], recorded: Recorded) -> Bool {
+  is_faithful(entries, recorded)
+    and are_lines_of(terms_of(entries), recorded)
+    and is_nested(entries)
+}
+
 pub fn arrange(recorded: Recorded, order: fn(Str) -> SortKey) -> List<Entry> {
   claim is_linked(result)
   claim is_faithful(result, recorded)

@@ -1,9 +1,10 @@
 // Checks the pointers between terms, and follows them to entries that have pages.
 
-part proofs/pointers
+part proofs/following, proofs/pointers
 
 import ./chains
-import ./outline { Entry, is_nested }
+import ./outline { Entry, Recorded, is_linked, is_nested }
+import ./reading
 import ./terms { Term }
 
 pub data Pointer { from: Term, to: Term }
@@ -54,83 +55,151 @@ pub spec fn has_no_pages(group: [Term], entries: [Entry]) -> Bool {
   }
 }
 
+pub spec fn is_rising(targets: [Size]) -> Bool {
+  every i in 1..targets.size { targets[i - 1] < targets[i] }
+}
+
 // Returns, for each entry, the positions of the entries that its pointers end at.
-pub fn resolve(entries: [Entry], pointers: [Pointer]) -> List<List<Size>> fails PointerError {
-  proved require is_nested(entries)
+pub fn resolve(
+  entries: [Entry],
+  pointers: [Pointer],
+  recorded: ProofOnly<Recorded>,
+) -> List<List<Size>> fails PointerError {
+  proved require is_linked(entries)
   proved require every pointer in pointers {
     any entry in entries { entry.term == pointer.from }
   }
 
+  spec is_outline = outline.is_outline_of(entries, recorded)
+    and every pointer in pointers { recorded.has(pointer.from) }
+
   claim if succeeds { result.size == entries.size }
+  claim if succeeds { chains.is_graph(result, entries.size) }
   claim if succeeds {
-    every at, targets in result {
-      every target in targets { is_useful_target(entries, at, target) }
-    }
+    every targets in result { is_rising(targets) }
   }
 
-  claim if succeeds {
-    every pointer in pointers {
-      any at in 0..entries.size {
-        entries[at].term == pointer.from and not result[at].is_empty()
+  claim if is_outline {
+    succeeds == every pointer in pointers { reading.is_good(pointer, recorded, pointers) }
+  }
+
+  claim if is_outline and succeeds {
+    every from, entry in entries {
+      every end, target in entries {
+        chains.is_among(end, result[from])
+          == reading.refers(entry.term, target.term, recorded, pointers)
       }
-    }
-  }
-
-  claim if succeeds {
-    every pointer in pointers {
-      any entry in entries { pointer.to.is_prefix_of(entry.term) }
-    }
-  }
-
-  claim every group: List<Term> {
-    if succeeds and has_no_exit(group, pointers) and has_no_pages(group, entries) {
-      every pointer in pointers { not is_within(pointer.to, group) }
     }
   }
 
   positions = positions_of_terms(entries)
+  prove every pointer in pointers {
+    if is_outline and reading.is_good(pointer, recorded, pointers) { positions.has(pointer.to) }
+  } by {
+    prove any known, _ in recorded { pointer.to.is_prefix_of(known) }
+    prove every entry in entries {
+      if pointer.to.is_prefix_of(entry.term) { positions.has(pointer.to) }
+    }
+  }
+
   missing = pointers.filter(pointer => not positions.has(pointer.to))
   if not missing.is_empty() { fail :missing_target(missing) }
 
+  has_pages = entries_with_pages(entries)
   sources = sources_of(entries, pointers, positions)
-  ends = chain_ends(entries, sources)
-  var references = List.filled(entries.size, List<Size>()), circular = List<Pointer>()
-  for done, pointer in pointers {
-    invariant references.size == entries.size and every at, targets in references {
-      every target in targets { is_useful_target(entries, at, target) }
+  ends = chains.ends(has_pages, sources)
+  spec survey = Survey { recorded, pointers, entries, positions, has_pages, sources }
+  prove if is_outline { survey.is_right() } by {
+    prove every at, entry in entries {
+      has_pages[at] == reading.has_pages(entry.term, recorded)
+    } by {
+      reading.same_terms_have_pages(entry.term, entries, recorded)
     }
 
-    invariant if circular.is_empty() {
-      every earlier in pointers[..done] {
-        not references[positions[earlier.from]].is_empty()
-          and not ends[positions[earlier.to]].is_empty()
+    prove every pointer in pointers { survey.places(pointer) } by {
+      reading.first_is_same_entry(positions[pointer.to], pointer.to, entries, recorded)
+    }
+  }
+
+  prove every pointer in pointers {
+    every from, entry in entries {
+      every end, target in entries {
+        if is_outline {
+          sends(pointer, from, end, positions, ends)
+            == (pointer.from == entry.term
+              and entry.term != target.term
+              and survey.ends_at(pointer.to, target.term))
+        }
       }
     }
+  } by {
+    pointer_is_followed(survey, pointer, positions[pointer.from], positions[pointer.to])
+    reading.same_entry_is_one(from, end, entries, recorded)
+    reading.same_entry_is_one(from, positions[pointer.from], entries, recorded)
+  }
+
+  prove every pointer in pointers {
+    if is_outline {
+      leads_elsewhere(pointer, positions, ends) == reading.is_good(pointer, recorded, pointers)
+    }
+  } by {
+    spec from = positions[pointer.from]
+    pointer_is_followed(survey, pointer, from, positions[pointer.to])
+    prove every end, target in entries {
+      if sends(pointer, from, end, positions, ends) { reading.is_good(pointer, recorded, pointers) }
+    } by {
+      reading.same_entry_is_one(end, from, entries, recorded)
+      prove reading.ends_at(pointer.to, target.term, recorded, pointers)
+        and not reading.same_entry(target.term, pointer.from, recorded)
+    }
+  }
+
+  gather(pointers, positions, ends)
+}
+
+// Gives each entry the ends of its pointers' chains, apart from itself.
+fn gather(pointers: [Pointer], positions: Map<Term, Size>, ends: [List<Size>]) -> List<List<Size>>
+    fails PointerError {
+  proved require chains.is_graph(ends, ends.size) and every _, at in positions { at < ends.size }
+  proved require every pointer in pointers {
+    positions.has(pointer.from) and positions.has(pointer.to)
+  }
+
+  claim succeeds == every pointer in pointers { leads_elsewhere(pointer, positions, ends) }
+  claim if succeeds { result.size == ends.size }
+  claim if succeeds { chains.is_graph(result, ends.size) }
+  claim if succeeds {
+    every targets in result { is_rising(targets) }
+  }
+
+  claim if succeeds { are_gathered(result, pointers, positions, ends) }
+
+  var references = List.filled(ends.size, List<Size>()), circular = List<Pointer>()
+  for done, pointer in pointers {
+    invariant chains.is_graph(references, ends.size)
+    invariant are_gathered(references, pointers[..done], positions, ends)
+    invariant circular.is_empty()
+      == every earlier in pointers[..done] { leads_elsewhere(earlier, positions, ends) }
 
     from = positions[pointer.from]
     elsewhere = ends[positions[pointer.to]].filter(end => end != from)
+    prove every end in 0..ends.size {
+      chains.is_among(end, elsewhere) == sends(pointer, from, end, positions, ends)
+    }
+
+    prove if elsewhere.first() is some(end) { sends(pointer, from, end, positions, ends) }
     if elsewhere.is_empty() { circular.push(pointer) }
     references[from].extend(elsewhere)
   }
 
   if not circular.is_empty() { fail :circular(circular) }
-  prove every group: List<Term> {
-    if has_no_exit(group, pointers) and has_no_pages(group, entries) {
-      every pointer in pointers { not is_within(pointer.to, group) }
-    }
-  } by {
-    no_exit_is_closed(group, entries, sources, pointers)
-    prove every pointer in pointers { not is_within(pointer.to, group) } by {
-      prove is_free(positions[pointer.to], entries, sources)
-      within_is_inherited(entries[positions[pointer.to]].term, pointer.to, group)
-    }
-  }
-
   references.map(targets => in_order_once_each(targets))
 }
 
 fn in_order_once_each(targets: [Size]) -> List<Size> {
-  claim result.is_empty() == targets.is_empty() and every target in result { targets.has(target) }
+  claim is_rising(result)
+  claim every target in result { targets.has(target) }
+  claim every target in targets { result.has(target) }
 
   var sorted = targets.sorted()
   sorted.dedup()
@@ -140,17 +209,47 @@ fn in_order_once_each(targets: [Size]) -> List<Size> {
 // Says which entry each term is printed in.
 fn positions_of_terms(entries: [Entry]) -> Map<Term, Size> {
   claim is_placed(result, entries) and finds_all(result, entries, entries.size)
+  claim every entry in entries { has_headings(result, entry.term, entry.term.size) }
+  claim if is_nested(entries) {
+    every term, first in result { reading.is_first(first, term, entries) }
+  }
 
   var positions = Map<Term, Size>()
   for at, entry in entries {
     invariant is_placed(positions, entries) and finds_all(positions, entries, at)
+    invariant if is_nested(entries) {
+      every term, first in positions { reading.is_first(first, term, entries) }
+    }
 
     positions[entry.term] = at
   }
 
   // A heading that has no entry yet was folded into the first entry that begins with it.
   for at, entry in entries {
-    for size in 1..entry.term.size { _ = positions.get_or_insert(copy entry.term[..size], at) }
+    invariant is_placed(positions, entries) and finds_all(positions, entries, entries.size)
+    invariant if is_nested(entries) {
+      every term, first in positions { reading.is_first(first, term, entries) }
+    }
+
+    invariant every earlier in entries[..at] {
+      has_headings(positions, earlier.term, earlier.term.size)
+    }
+
+    for size in 1..entry.term.size {
+      invariant is_placed(positions, entries) and finds_all(positions, entries, entries.size)
+      invariant if is_nested(entries) {
+        every term, first in positions { reading.is_first(first, term, entries) }
+      }
+
+      invariant every earlier in entries[..at] {
+        has_headings(positions, earlier.term, earlier.term.size)
+      }
+
+      invariant has_headings(positions, entry.term, size)
+
+      proof new_heading_is_first(at, size, positions, entries)
+      _ = positions.get_or_insert(copy entry.term[..size], at)
+    }
   }
 
   positions
@@ -163,67 +262,62 @@ fn sources_of(
   pointers: [Pointer],
   positions: Map<Term, Size>,
 ) -> List<List<Size>> {
-  proved require is_nested(entries) and is_placed(positions, entries)
+  proved require is_linked(entries) and is_placed(positions, entries)
   proved require every pointer in pointers {
-    positions.has(pointer.to)
-      and positions.get(pointer.from) is some(at)
-      and entries[at].term == pointer.from
+    positions.has(pointer.from) and positions.has(pointer.to)
   }
 
-  claim result.size == entries.size
-  claim every to, list in result {
-    every from in list {
-      from < entries.size and leads_to(entries[from].term, entries[to].term, pointers)
-    }
-  }
+  claim chains.is_graph(result, entries.size)
+  claim has_edges(result, entries, entries.size, pointers, positions)
 
   var sources = List.filled(entries.size, List<Size>())
   for at, entry in entries {
+    invariant chains.is_graph(sources, entries.size)
+    invariant has_edges(sources, entries, at, [], positions)
+
     if entry.parent is some(parent) { sources[at].push(parent) }
   }
 
-  for pointer in pointers { sources[positions[pointer.to]].push(positions[pointer.from]) }
+  for done, pointer in pointers {
+    invariant chains.is_graph(sources, entries.size)
+    invariant has_edges(sources, entries, entries.size, pointers[..done], positions)
+
+    sources[positions[pointer.to]].push(positions[pointer.from])
+  }
+
   sources
-}
-
-fn chain_ends(entries: [Entry], sources: [List<Size>]) -> List<List<Size>> {
-  proved require is_nested(entries) and sources.size == entries.size
-  proved require every list in sources {
-    every from in list { from < entries.size }
-  }
-
-  claim all_have_pages(result, entries) and traps_are_empty(result, entries, sources)
-
-  has_pages = entries_with_pages(entries)
-  ends = chains.ends(has_pages, sources)
-  prove every at, list in ends {
-    every end in list { has_pages[end] and is_free(at, entries, sources) }
-  } by {
-    prove chains.is_among(end, list)
-    prove every steps: chains.Steps {
-      if chains.reaches_within(at, end, steps.count, has_pages, sources) {
-        has_pages[end] and is_free(at, entries, sources)
-      }
-    } by {
-      reaching_is_free(at, end, steps.count, has_pages, entries, sources)
-    }
-  }
-
-  ends
 }
 
 // Says of each entry whether it has pages, of its own or in its subentries.
 fn entries_with_pages(entries: [Entry]) -> List<Bool> {
-  proved require is_nested(entries)
+  proved require is_linked(entries)
 
   claim result.size == entries.size
-  claim every at, entry in entries {
-    if result[at] { has_pages_under(entries, entry.term) }
+  claim if is_nested(entries) {
+    every at, entry in entries { result[at] == has_pages_under(entries, entry.term) }
   }
 
   var has_pages = entries.map(entry => not entry.ranges.is_empty())
   for at, entry in reverse entries {
+    invariant is_passed_up(has_pages, entries, at)
+    invariant every i, each in entries { has_pages[i] or each.ranges.is_empty() }
+    invariant if is_nested(entries) {
+      every i, each in entries {
+        if has_pages[i] { has_pages_under(entries, each.term) }
+      }
+    }
+
     if has_pages[at] and entry.parent is some(parent) { has_pages[parent] = true }
+  }
+
+  prove every above, heading in entries {
+    every at, entry in entries {
+      if is_nested(entries) and heading.term.is_prefix_of(entry.term) and has_pages[at] {
+        has_pages[above]
+      }
+    }
+  } by {
+    heading_is_marked(above, at, has_pages, entries)
   }
 
   has_pages

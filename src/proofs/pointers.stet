@@ -16,109 +16,123 @@ spec fn finds_all(positions: Map<Term, Size>, entries: [Entry], count: Int) -> B
   }
 }
 
-// Whether a reader can go in one step from one term to the other.
-spec fn leads_to(from: [Text], to: [Text], pointers: [Pointer]) -> Bool {
-  from.is_prefix_of(to)
-    or any pointer in pointers { pointer.from == from and pointer.to.is_prefix_of(to) }
+// Whether each heading of a term has a position, as far as the level before `count`.
+spec fn has_headings(positions: Map<Term, Size>, term: Term, count: Int) -> Bool {
+  every size in 1..min(count, term.size) { positions.has(term[..size]) }
 }
 
-// Whether a reader who is within the group has no way to come to an entry outside it.
-spec fn is_closed(group: [Term], entries: [Entry], sources: [List<Size>]) -> Bool {
-  sources.size == entries.size and every to, list in sources {
-    every from in list {
-      from < entries.size
-        and (is_within(entries[to].term, group) or not is_within(entries[from].term, group))
-    }
-  }
-}
-
-// Whether no entry within a closed group without pages has been given an end.
-spec fn traps_are_empty(ends: [List<Size>], entries: [Entry], sources: [List<Size>]) -> Bool {
-  ends.size == entries.size
-    and every at, list in ends { list.is_empty() or is_free(at, entries, sources) }
-}
-
-// Whether an entry is outside every closed group that has no pages.
-spec fn is_free(at: Int, entries: [Entry], sources: [List<Size>]) -> Bool {
-  0 <= at < entries.size and every group: List<Term> {
-    if is_closed(group, entries, sources) and has_no_pages(group, entries) {
-      not is_within(entries[at].term, group)
-    }
-  }
-}
-
-spec fn all_have_pages(ends: [List<Size>], entries: [Entry]) -> Bool {
-  every list in ends {
-    every end in list {
-      end < entries.size and has_pages_under(entries, entries[end].term)
-    }
-  }
-}
-
-proof fn within_is_inherited(term: [Text], heading: [Text], group: [Term]) {
-  claim if heading.is_prefix_of(term) and is_within(heading, group) { is_within(term, group) }
-}
-
-proof fn no_exit_is_closed(
-  group: [Term],
-  entries: [Entry],
-  sources: [List<Size>],
-  pointers: [Pointer],
-) {
-  require has_no_exit(group, pointers), sources.size == entries.size
-  require every to, list in sources {
-    every from in list {
-      from < entries.size and leads_to(entries[from].term, entries[to].term, pointers)
-    }
-  }
-
-  claim is_closed(group, entries, sources)
-}
-
-proof fn paged_is_free(at: Int, entries: [Entry], sources: [List<Size>]) {
-  require 0 <= at < entries.size, has_pages_under(entries, entries[at].term)
-
-  claim is_free(at, entries, sources)
-}
-
-proof fn sources_are_free(at: Int, entries: [Entry], sources: [List<Size>]) {
-  require is_free(at, entries, sources), sources.size == entries.size
-  require every from in sources[at] { from < entries.size }
-
-  claim every from in sources[at] { is_free(from, entries, sources) }
-}
-
-proof fn reaching_is_free(
-  at: Int,
-  end: Int,
-  steps: Int,
-  has_pages: [Bool],
-  entries: [Entry],
-  sources: [List<Size>],
-) {
+proof fn new_heading_is_first(at: Int, size: Int, positions: Map<Term, Size>, entries: [Entry]) {
   require 0 <= at < entries.size,
-    has_pages.size == entries.size,
-    chains.is_graph(sources, entries.size)
-  require every i, entry in entries {
-    if has_pages[i] { has_pages_under(entries, entry.term) }
+    0 < size < entries[at].term.size,
+    finds_all(positions, entries, entries.size)
+  require every earlier in entries[..at] {
+    has_headings(positions, earlier.term, earlier.term.size)
   }
 
-  require chains.reaches_within(at, end, steps, has_pages, sources)
-  decreases steps
+  spec heading = entries[at].term[..size]
 
-  claim has_pages.get(end) == true and is_free(at, entries, sources)
+  claim positions.has(heading) or reading.is_first(at, heading, entries)
 
-  if has_pages[at] {
-    paged_is_free(at, entries, sources)
-  } else {
-    prove every next in 0..sources.size {
-      if chains.is_among(at, sources[next])
-          and chains.reaches_within(next, end, steps - 1, has_pages, sources) {
-        has_pages.get(end) == true and is_free(at, entries, sources)
-      }
-    } by {
-      reaching_is_free(next, end, steps - 1, has_pages, entries, sources)
-      sources_are_free(next, entries, sources)
+  prove every earlier in 0..at {
+    if heading.is_prefix_of(entries[earlier].term) { positions.has(heading) }
+  } by {
+    prove entries[earlier].term[..size] == heading
+    cases size == entries[earlier].term.size
+  }
+}
+
+spec fn joins(pointer: Pointer, from: Int, to: Int, positions: Map<Term, Size>) -> Bool {
+  positions.get(pointer.from) is some(start)
+    and start == from
+    and positions.get(pointer.to) is some(end)
+    and end == to
+}
+
+// Whether the sources are just the parents of the first `count` entries, and these pointers.
+spec fn has_edges(
+  sources: [List<Size>],
+  entries: [Entry],
+  count: Int,
+  pointers: [Pointer],
+  positions: Map<Term, Size>,
+) -> Bool {
+  sources.size == entries.size and every to, list in sources {
+    every from in 0..entries.size {
+      chains.is_among(from, list)
+        == ((to < count and entries[to].parent is some(parent) and parent == from)
+          or any pointer in pointers { joins(pointer, from, to, positions) })
     }
+  }
+}
+
+// Whether a pointer is from the entry at `from`, and has `end` among the ends of its chains.
+spec fn sends(
+  pointer: Pointer,
+  from: Int,
+  end: Int,
+  positions: Map<Term, Size>,
+  ends: [List<Size>],
+) -> Bool {
+  positions.get(pointer.from) is some(start)
+    and start == from
+    and end != from
+    and positions.get(pointer.to) is some(to)
+    and to < ends.size
+    and chains.is_among(end, ends[to])
+}
+
+spec fn leads_elsewhere(pointer: Pointer, positions: Map<Term, Size>, ends: [List<Size>]) -> Bool {
+  positions.get(pointer.from) is some(from)
+    and any end in 0..ends.size { sends(pointer, from, end, positions, ends) }
+}
+
+spec fn are_gathered(
+  references: [List<Size>],
+  pointers: [Pointer],
+  positions: Map<Term, Size>,
+  ends: [List<Size>],
+) -> Bool {
+  every from, targets in references {
+    every end in 0..ends.size {
+      chains.is_among(end, targets)
+        == any pointer in pointers { sends(pointer, from, end, positions, ends) }
+    }
+  }
+}
+
+proof fn parent_is_under(heading: Int, subentry: Int, entries: [Entry]) {
+  require is_nested(entries), 0 <= heading < entries.size, 0 <= subentry < entries.size
+  require heading != subentry, entries[heading].term.is_prefix_of(entries[subentry].term)
+
+  claim entries[subentry].parent is some(parent)
+    and parent < subentry
+    and entries[heading].term.is_prefix_of(entries[parent].term)
+
+  if entries[subentry].parent is some(parent) {
+    prove entries[heading].term.is_prefix_of(entries[parent].term)
+      or entries[parent].term.is_prefix_of(entries[heading].term)
+  }
+}
+
+// Whether each entry from `first` on that's marked has a parent that's marked too, if it has one.
+spec fn is_passed_up(marks: [Bool], entries: [Entry], first: Int) -> Bool {
+  marks.size == entries.size and every at in max(first, 0)..entries.size {
+    if marks[at] and entries[at].parent is some(parent) { marks.get(parent) == true }
+  }
+}
+
+proof fn heading_is_marked(heading: Int, subentry: Int, marks: [Bool], entries: [Entry]) {
+  require is_nested(entries),
+    is_passed_up(marks, entries, 0),
+    0 <= heading < entries.size,
+    0 <= subentry < entries.size
+  require entries[heading].term.is_prefix_of(entries[subentry].term), marks[subentry]
+  decreases subentry
+
+  claim marks[heading]
+
+  if heading != subentry {
+    parent_is_under(heading, subentry, entries)
+    heading_is_marked(heading, entries[subentry].parent else 0, marks, entries)
   }
 }
