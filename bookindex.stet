@@ -5,6 +5,7 @@ pub module
 // A function that takes a sort order is checked again in each user's program, so its guards
 // shouldn't need claims. test/as_a_user.sh tries that.
 must only panic explicitly
+must terminate
 
 part proofs/bookindex
 

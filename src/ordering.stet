@@ -148,6 +148,7 @@ fn sort_by_levels(edit filings: List<Filing>) {
   claim is_permutation(filed_terms(filings), filed_terms(old filings))
   claim has_sorted_levels(filings)
 
+  proof levels_are_ordered(filings)
   filings.sort_with((a, b) => a.levels < b.levels)
   proof permutation_map(filings, old filings, filing => filing.term)
 }

@@ -32,6 +32,30 @@ spec fn are_firsts(firsts: Map<Text, Int>, filed: [FiledTerm], count: Int) -> Bo
     }
 }
 
+// The prover can do without these two, but then each user's release has a long search.
+proof fn levels_are_ordered(filings: [Filing]) {
+  claim is_strict_weak_order(filings, (a, b) => a.levels < b.levels)
+
+  // This is the step that's slow to find.
+  prove every a in filings {
+    every b in filings {
+      every c in filings { are_ordered(a, b, c) }
+    }
+  } by {
+    three_are_ordered(a, b, c)
+  }
+}
+
+spec fn are_ordered(a: Filing, b: Filing, c: Filing) -> Bool {
+  not (a.levels < b.levels and b.levels < a.levels)
+    and (not a.levels < c.levels or a.levels < b.levels or b.levels < c.levels)
+}
+
+proof fn three_are_ordered(a: Filing, b: Filing, c: Filing) {
+  claim not (a.levels < b.levels and b.levels < a.levels)
+  claim not a.levels < c.levels or a.levels < b.levels or b.levels < c.levels
+}
+
 proof fn lower_levels_precede(a: Filing, b: Filing, keys: Keys, level: Int) {
   require has_its_levels(a, keys),
     has_its_levels(b, keys),
