@@ -154,8 +154,6 @@ pub fn Builder.build(self, order: fn(Str) -> SortKey) -> Index fails PointerErro
   proof no_good_pointer_enters_a_trap(self)
   attach(edit entries, pointers.resolve(entries, @pointers, proof_only(@recorded)))
   prove outline.terms_of(entries) == outline.terms_of(arranged)
-  prove outline.is_outline_of(entries, @recorded)
-  prove reading.are_followed(entries, @recorded, @pointers)
   proof references_are_useful(self, entries)
   proof no_good_pointer_is_dropped(self, entries)
   Index { entries }

@@ -29,13 +29,11 @@ proof fn trap_has_no_end(builder: Builder, group: [Term], term: [Text], end: [Te
 
   claim not builder.ends_within(term, end, steps)
 
-  prove not reading.has_pages(term, builder.recorded)
   prove every pointer in builder.pointers {
     if steps > 0 and term.is_prefix_of(pointer.from) {
       not builder.ends_within(pointer.to, end, steps - 1)
     }
   } by {
-    prove pointers.is_within(pointer.from, group)
     trap_has_no_end(builder, group, pointer.to, end, steps - 1)
   }
 }
@@ -64,8 +62,6 @@ proof fn references_are_useful(builder: Builder, entries: [Entry]) {
     every target in entry.references { pointers.is_useful_target(entries, at, target) }
   } by {
     spec end = entries[target].term
-    prove chains.is_among(target, entry.references)
-    prove reading.refers(entry.term, end, builder.recorded, builder.pointers)
     prove every pointer in builder.pointers {
       every steps: chains.Steps {
         if builder.ends_within(pointer.to, end, steps.count) {
@@ -109,13 +105,11 @@ proof fn no_good_pointer_is_dropped(builder: Builder, entries: [Entry]) {
         }
       }
     } by {
-      end_has_pages(builder, pointer.to, end, end, steps.count)
       reading.term_is_printed(end, entries, builder.recorded)
       prove every at, target in entries {
         if reading.same_entry(end, target.term, builder.recorded) { is_kept(pointer, entries) }
       } by {
         end_has_pages(builder, pointer.to, end, target.term, steps.count)
-        prove reading.refers(pointer.from, target.term, builder.recorded, builder.pointers)
         prove every entry in entries {
           if entry.term == pointer.from { chains.is_among(at, entry.references) }
         }

@@ -45,13 +45,8 @@ pub fn ends(has_pages: [Bool], sources: [List<Size>]) -> List<List<Size>> {
   claim has_ends_before(result, has_pages.size, has_pages, sources)
 
   var found = List.filled(has_pages.size, List<Size>())
-  var latest = List.filled(has_pages.size, -1)
+  var latest = List.filled(has_pages.size, -1)  // the last end that each entry was found to reach
   for end in 0..has_pages.size {
-    invariant is_graph(found, has_pages.size)
-    invariant latest.size == has_pages.size
-    invariant every earlier in latest { earlier < end }
-    invariant has_ends_before(found, end, has_pages, sources)
-
     if not has_pages[end] {
       prove every at in 0..has_pages.size { not reaches(at, end, has_pages, sources) } by {
         prove every steps: Steps {
@@ -70,6 +65,7 @@ pub fn ends(has_pages: [Bool], sources: [List<Size>]) -> List<List<Size>> {
   found
 }
 
+// Whether each entry has been given exactly those of its ends that are before the limit.
 pub spec fn has_ends_before(
   found: [List<Size>],
   limit: Int,
@@ -96,17 +92,7 @@ fn add_end(edit found: List<List<Size>>, positions: [Size], end: Size) {
 
   claim if is_graph(old found, found.size) and end < found.size { is_graph(found, found.size) }
 
-  for done, start in positions {
-    invariant every at, list in found {
-      every other: Int {
-        is_among(other, list)
-          == (is_among(other, (old found)[at])
-            or (other == end and is_among(at, positions[..done])))
-      }
-    }
-
-    found[start].push(end)
-  }
+  for start in positions { found[start].push(end) }
 }
 
 // Returns the entries that reach `end`, and marks each in `latest` so that it's only taken once.
@@ -129,21 +115,17 @@ fn starts(
 
   var queue: List<Size> = [end]
   latest[end] = end
-  proof reaches_in(end, end, Steps { count: 0 }, has_pages, sources)
   for done in 0..has_pages.size {
-    invariant latest.size == has_pages.size and every mark in latest { mark <= end }
-    invariant every at in queue { at < has_pages.size }
+    // No entry is queued twice, so the queue runs out before the count does.
     invariant done <= queue.size and is_marked(queue, latest, end)
-    invariant every at in queue { reaches(at, end, has_pages, sources) }
+
+    // Whatever leads to an entry that's done has been queued, so in the end nothing is missed.
     invariant has_sources(queue, done, has_pages, sources)
 
     next = queue.get(done) else break
     for seen, from in sources[next] {
-      invariant latest.size == has_pages.size and every mark in latest { mark <= end }
-      invariant every at in queue { at < has_pages.size }
       invariant done < queue.size and queue[done] == next and is_marked(queue, latest, end)
       invariant every at in queue { reaches(at, end, has_pages, sources) }
-      invariant has_sources(queue, done, has_pages, sources)
       invariant every at in sources[next][..seen] { has_pages[at] or is_among(at, queue) }
 
       if has_pages[from] or latest[from] == end { continue }

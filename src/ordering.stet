@@ -81,7 +81,6 @@ pub fn keys_of(terms: [Term], order: fn(Str) -> SortKey) -> Keys {
     invariant every earlier in terms[..done] { has_keys(keys, earlier) }
 
     for level, heading in term {
-      invariant every earlier in terms[..done] { has_keys(keys, earlier) }
       invariant has_keys(keys, term[..level])
 
       _ = keys.get_or_insert_by(heading, () => order(heading))
@@ -150,7 +149,6 @@ fn sort_by_levels(edit filings: List<Filing>) {
 
   proof levels_are_ordered(filings)
   filings.sort_with((a, b) => a.levels < b.levels)
-  proof permutation_map(filings, old filings, filing => filing.term)
 }
 
 // Says where each letter first appears.
@@ -159,7 +157,6 @@ fn first_positions(filed: [FiledTerm]) -> Map<Text, Int> {
 
   var firsts = Map<Text, Int>()
   for at, each in filed {
-    invariant are_firsts(firsts, filed, at)
     invariant every _, first in firsts { first < at }
 
     _ = firsts.get_or_insert(each.letter, at)

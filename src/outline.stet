@@ -134,11 +134,7 @@ pub fn arrange(recorded: Recorded, order: fn(Str) -> SortKey) -> List<Entry> {
   sorted = ordering.sort(listed, keys)
   entries = nest(sorted, recorded)
   prove terms_of(entries) == ordering.terms_of(sorted)
-  prove every at, entry in entries { listed.has(entry.term) } by {
-    prove terms_of(entries)[at] == entry.term
-  }
 
-  prove is_sorted(entries, keys)
   proof reordered_lines(terms_of(entries), listed, recorded)
   entries
 }
@@ -198,8 +194,6 @@ fn nest(sorted: [FiledTerm], recorded: Recorded) -> List<Entry> {
       entry.term == sorted[i].term and entry.letter == sorted[i].letter
     }
 
-    invariant is_linked(entries)
-    invariant is_folded(entries)
     invariant is_path(open, entries)
     invariant if is_grouped { has_headings(open, sorted, at, at - 1) }
     invariant if is_grouped { is_nested(entries) }

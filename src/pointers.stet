@@ -96,7 +96,6 @@ pub fn resolve(
   prove every pointer in pointers {
     if is_outline and reading.is_good(pointer, recorded, pointers) { positions.has(pointer.to) }
   } by {
-    prove any known, _ in recorded { pointer.to.is_prefix_of(known) }
     prove every entry in entries {
       if pointer.to.is_prefix_of(entry.term) { positions.has(pointer.to) }
     }
@@ -149,8 +148,6 @@ pub fn resolve(
       if sends(pointer, from, end, positions, ends) { reading.is_good(pointer, recorded, pointers) }
     } by {
       reading.same_entry_is_one(end, from, entries, recorded)
-      prove reading.ends_at(pointer.to, target.term, recorded, pointers)
-        and not reading.same_entry(target.term, pointer.from, recorded)
     }
   }
 
@@ -183,9 +180,6 @@ fn gather(pointers: [Pointer], positions: Map<Term, Size>, ends: [List<Size>]) -
 
     from = positions[pointer.from]
     elsewhere = ends[positions[pointer.to]].filter(end => end != from)
-    prove every end in 0..ends.size {
-      chains.is_among(end, elsewhere) == sends(pointer, from, end, positions, ends)
-    }
 
     prove if elsewhere.first() is some(end) { sends(pointer, from, end, positions, ends) }
     if elsewhere.is_empty() { circular.push(pointer) }
@@ -226,17 +220,12 @@ fn positions_of_terms(entries: [Entry]) -> Map<Term, Size> {
 
   // A heading that has no entry yet was folded into the first entry that begins with it.
   for at, entry in entries {
-    invariant is_placed(positions, entries) and finds_all(positions, entries, entries.size)
-    invariant if is_nested(entries) {
-      every term, first in positions { reading.is_first(first, term, entries) }
-    }
-
+    // This shows that a heading that has no position yet doesn't begin any earlier entry.
     invariant every earlier in entries[..at] {
       has_headings(positions, earlier.term, earlier.term.size)
     }
 
     for size in 1..entry.term.size {
-      invariant is_placed(positions, entries) and finds_all(positions, entries, entries.size)
       invariant if is_nested(entries) {
         every term, first in positions { reading.is_first(first, term, entries) }
       }
@@ -272,15 +261,11 @@ fn sources_of(
 
   var sources = List.filled(entries.size, List<Size>())
   for at, entry in entries {
-    invariant chains.is_graph(sources, entries.size)
-    invariant has_edges(sources, entries, at, [], positions)
-
     if entry.parent is some(parent) { sources[at].push(parent) }
   }
 
-  for done, pointer in pointers {
+  for pointer in pointers {
     invariant chains.is_graph(sources, entries.size)
-    invariant has_edges(sources, entries, entries.size, pointers[..done], positions)
 
     sources[positions[pointer.to]].push(positions[pointer.from])
   }

@@ -17,7 +17,7 @@ spec fn has_sources(queue: [Size], count: Int, has_pages: [Bool], sources: [List
   }
 }
 
-pub proof fn reaches_in(at: Int, end: Int, steps: Steps, has_pages: [Bool], sources: [List<Size>]) {
+proof fn reaches_in(at: Int, end: Int, steps: Steps, has_pages: [Bool], sources: [List<Size>]) {
   require reaches_within(at, end, steps.count, has_pages, sources)
 
   claim reaches(at, end, has_pages, sources)

@@ -58,11 +58,6 @@ proof fn same_entry_ends_alike(survey: Survey, at: Int, term: [Text], end: [Text
 
   claim survey.ends_within(term, end, steps)
     == survey.ends_within(survey.entries[at].term, end, steps)
-
-  prove reading.has_pages(term, survey.recorded) == survey.has_pages[at]
-  prove every pointer in survey.pointers {
-    term.is_prefix_of(pointer.from) == survey.entries[at].term.is_prefix_of(pointer.from)
-  }
 }
 
 proof fn reader_follows_chain(survey: Survey, at: Int, end: Int, steps: Int, allowed: Int) {
@@ -82,15 +77,12 @@ proof fn reader_follows_chain(survey: Survey, at: Int, end: Int, steps: Int, all
     } by {
       if survey.entries[next].parent is some(parent) and parent == at {
         reader_follows_chain(survey, next, end, steps - 1, allowed)
-        prove from.is_prefix_of(survey.entries[next].term)
-        prove not survey.has_pages[next]
       } else {
         reader_follows_chain(survey, next, end, steps - 1, allowed - 1)
         prove every pointer in survey.pointers {
           if joins(pointer, at, next, survey.positions) { survey.ends_within(from, to, allowed) }
         } by {
           same_entry_ends_alike(survey, next, pointer.to, to, allowed - 1)
-          prove from.is_prefix_of(pointer.from)
         }
       }
     }
@@ -107,7 +99,6 @@ proof fn heading_reaches_too(survey: Survey, heading: Int, subentry: Int, end: I
 
   if heading != subentry and survey.entries[subentry].parent is some(parent) {
     parent_is_under(heading, subentry, survey.entries)
-    prove not survey.has_pages[parent]
     chains.one_step_more(parent, subentry, end, survey.has_pages, survey.sources)
     heading_reaches_too(survey, heading, parent, end)
   }
@@ -119,24 +110,15 @@ proof fn chain_follows_reader(survey: Survey, at: Int, term: [Text], last: [Text
 
   claim survey.finds(at, last)
 
-  prove reading.has_pages(term, survey.recorded) == survey.has_pages[at]
-
-  if survey.has_pages[at] {
-    chains.reaches_in(at, at, chains.Steps { count: 0 }, survey.has_pages, survey.sources)
-    prove survey.reaches(at, at) and survey.prints(at, last)
-  } else {
+  if not survey.has_pages[at] {
     prove every pointer in survey.pointers {
       if term.is_prefix_of(pointer.from) and survey.ends_within(pointer.to, last, steps - 1) {
         survey.finds(at, last)
       }
     } by {
-      prove survey.places(pointer)
       spec from = survey.positions[pointer.from]
       spec to = survey.positions[pointer.to]
       chain_follows_reader(survey, to, pointer.to, last, steps - 1)
-      prove survey.entries[at].term.is_prefix_of(pointer.from)
-      prove not survey.has_pages[from]
-      prove joins(pointer, from, to, survey.positions)
       prove every end in 0..survey.entries.size {
         if survey.reaches(to, end) { survey.reaches(at, end) }
       } by {
@@ -187,7 +169,5 @@ proof fn pointer_is_followed(survey: Survey, pointer: Pointer, from: Int, to: In
     every steps: chains.Steps {
       if survey.ends_within(pointer.to, last, steps.count) { survey.finds(to, last) }
     }
-  } by {
-    chain_follows_reader(survey, to, pointer.to, last, steps.count)
   }
 }

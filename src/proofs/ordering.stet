@@ -32,7 +32,7 @@ spec fn are_firsts(firsts: Map<Text, Int>, filed: [FiledTerm], count: Int) -> Bo
     }
 }
 
-// The prover can do without these two, but then each user's release has a long search.
+// The prover can do without this, but then each user's release has a long search.
 proof fn levels_are_ordered(filings: [Filing]) {
   claim is_strict_weak_order(filings, (a, b) => a.levels < b.levels)
 
@@ -41,19 +41,12 @@ proof fn levels_are_ordered(filings: [Filing]) {
     every b in filings {
       every c in filings { are_ordered(a, b, c) }
     }
-  } by {
-    three_are_ordered(a, b, c)
   }
 }
 
 spec fn are_ordered(a: Filing, b: Filing, c: Filing) -> Bool {
   not (a.levels < b.levels and b.levels < a.levels)
     and (not a.levels < c.levels or a.levels < b.levels or b.levels < c.levels)
-}
-
-proof fn three_are_ordered(a: Filing, b: Filing, c: Filing) {
-  claim not (a.levels < b.levels and b.levels < a.levels)
-  claim not a.levels < c.levels or a.levels < b.levels or b.levels < c.levels
 }
 
 proof fn lower_levels_precede(a: Filing, b: Filing, keys: Keys, level: Int) {
@@ -65,8 +58,6 @@ proof fn lower_levels_precede(a: Filing, b: Filing, keys: Keys, level: Int) {
   decreases a.term.size - level
 
   claim precedes(a.term, b.term, keys)
-
-  prove a.levels[..level] == b.levels[..level]
 
   if level < min(a.term.size, b.term.size) and a.term[level] == b.term[level] {
     lower_levels_precede(a, b, keys, level + 1)
@@ -133,11 +124,9 @@ proof fn gathered_is_in_order(
   } by {
     if filed[i].letter != filed[j].letter {
       spec first = firsts[filed[i].letter]
-      prove filed.has(scattered[first])
       prove scattered.has(filed[j])
       prove first < firsts[filed[j].letter]
       prove precedes(scattered[first].term, filed[j].term, keys)
-      prove filed[i] == scattered[first] or precedes(filed[i].term, scattered[first].term, keys)
       precedes_is_transitive(filed[i].term, scattered[first].term, filed[j].term, keys)
     }
   }
@@ -147,35 +136,8 @@ proof fn precedes_is_transitive(a: [Text], b: [Text], c: [Text], keys: Keys) {
   claim if precedes(a, b, keys) and precedes(b, c, keys) { precedes(a, c, keys) }
 }
 
-proof fn only_subentries_come_between(
-  heading: [Text],
-  between: [Text],
-  subentry: [Text],
-  keys: Keys,
-) {
-  require heading.is_prefix_of(subentry)
-
-  claim not precedes(subentry, heading, keys)
-  claim if precedes(heading, between, keys) and precedes(between, subentry, keys) {
-    heading.is_prefix_of(between)
-  }
-}
-
 proof fn ordered_is_grouped(terms: [Term], keys: Keys) {
   require is_in_order(terms, keys), every term in terms { term.size > 0 }
 
   claim is_grouped(terms)
-
-  prove every i in 0..terms.size {
-    every j in 0..terms.size {
-      if i != j and terms[i].is_prefix_of(terms[j]) {
-        i < j and terms[i].is_prefix_of(terms[j - 1])
-      }
-    }
-  } by {
-    prove terms[i][0] == terms[j][0]
-    prove letter_of(terms[i], keys) == letter_of(terms[j], keys)
-    only_subentries_come_between(terms[i], terms[max(j - 1, 0)], terms[j], keys)
-    prove i < j
-  }
 }

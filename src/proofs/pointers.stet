@@ -32,13 +32,6 @@ proof fn new_heading_is_first(at: Int, size: Int, positions: Map<Term, Size>, en
   spec heading = entries[at].term[..size]
 
   claim positions.has(heading) or reading.is_first(at, heading, entries)
-
-  prove every earlier in 0..at {
-    if heading.is_prefix_of(entries[earlier].term) { positions.has(heading) }
-  } by {
-    prove entries[earlier].term[..size] == heading
-    cases size == entries[earlier].term.size
-  }
 }
 
 spec fn joins(pointer: Pointer, from: Int, to: Int, positions: Map<Term, Size>) -> Bool {
@@ -107,11 +100,6 @@ proof fn parent_is_under(heading: Int, subentry: Int, entries: [Entry]) {
   claim entries[subentry].parent is some(parent)
     and parent < subentry
     and entries[heading].term.is_prefix_of(entries[parent].term)
-
-  if entries[subentry].parent is some(parent) {
-    prove entries[heading].term.is_prefix_of(entries[parent].term)
-      or entries[parent].term.is_prefix_of(entries[heading].term)
-  }
 }
 
 // Whether each entry from `first` on that's marked has a parent that's marked too, if it has one.
@@ -132,7 +120,6 @@ proof fn heading_is_marked(heading: Int, subentry: Int, marks: [Bool], entries: 
   claim marks[heading]
 
   if heading != subentry {
-    parent_is_under(heading, subentry, entries)
     heading_is_marked(heading, entries[subentry].parent else 0, marks, entries)
   }
 }

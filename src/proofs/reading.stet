@@ -7,11 +7,7 @@ pub proof fn same_entry_is_one(a: Int, b: Int, entries: [Entry], recorded: Recor
 
   claim same_entry(entries[a].term, entries[b].term, recorded) == (a == b)
 
-  prove outline.terms_of(entries)[a] == entries[a].term
-    and outline.terms_of(entries)[b] == entries[b].term
-
   if same_entry(entries[a].term, entries[b].term, recorded) {
-    line_is_longest(entries[a].term, entries[b].term, recorded)
     line_is_longest(entries[b].term, entries[a].term, recorded)
   }
 }
@@ -36,10 +32,6 @@ pub proof fn first_is_same_entry(at: Int, term: [Text], entries: [Entry], record
 
   spec line = entries[at].term
   spec lines = outline.terms_of(entries)
-  prove lines[at] == line
-  prove every other in lines {
-    if term.is_prefix_of(other) and other.is_prefix_of(line) { other == line }
-  }
 
   prove every known, _ in recorded {
     if term.is_prefix_of(known) { line.is_prefix_of(known) }
@@ -52,8 +44,6 @@ pub proof fn term_is_printed(term: [Text], entries: [Entry], recorded: Recorded)
   require outline.is_outline_of(entries, recorded), has_pages(term, recorded), term.size > 0
 
   claim any entry in entries { same_entry(term, entry.term, recorded) }
-
-  prove any entry in entries { term.is_prefix_of(entry.term) }
 
   first_is_same_entry(
     entries.find_where(entry => term.is_prefix_of(entry.term)) else 0,
@@ -87,16 +77,6 @@ proof fn no_branch_before(
   claim line.is_prefix_of(known)
 
   if size < line.size {
-    prove term.is_prefix_of(known[..size]) and known[..size].is_prefix_of(line)
-    prove every other in lines { other != known[..size] }
-    prove size < known.size
-    prove any under, _ in recorded { line.is_prefix_of(under) }
-    prove every under, _ in recorded {
-      if line.is_prefix_of(under) { known[size] == line[size] }
-    } by {
-      prove not outline.branch_at(known, under, size)
-    }
-
     no_branch_before(line, term, known, size + 1, lines, recorded)
   }
 }
