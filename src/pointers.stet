@@ -121,34 +121,9 @@ pub fn resolve(
   }
 
   prove every pointer in pointers {
-    every from, entry in entries {
-      every end, target in entries {
-        if is_outline {
-          sends(pointer, from, end, positions, ends)
-            == (pointer.from == entry.term
-              and entry.term != target.term
-              and survey.ends_at(pointer.to, target.term))
-        }
-      }
-    }
+    if is_outline { survey.agrees_on(pointer, ends) }
   } by {
-    pointer_is_followed(survey, pointer, positions[pointer.from], positions[pointer.to])
-    reading.same_entry_is_one(from, end, entries, recorded)
-    reading.same_entry_is_one(from, positions[pointer.from], entries, recorded)
-  }
-
-  prove every pointer in pointers {
-    if is_outline {
-      leads_elsewhere(pointer, positions, ends) == reading.is_good(pointer, recorded, pointers)
-    }
-  } by {
-    spec from = positions[pointer.from]
-    pointer_is_followed(survey, pointer, from, positions[pointer.to])
-    prove every end, target in entries {
-      if sends(pointer, from, end, positions, ends) { reading.is_good(pointer, recorded, pointers) }
-    } by {
-      reading.same_entry_is_one(end, from, entries, recorded)
-    }
+    ends_agree(survey, pointer, ends)
   }
 
   gather(pointers, positions, ends)

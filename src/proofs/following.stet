@@ -171,3 +171,51 @@ proof fn pointer_is_followed(survey: Survey, pointer: Pointer, from: Int, to: In
     }
   }
 }
+
+// Whether these ends give a pointer just the targets and the verdict that a reader would.
+spec fn Survey.agrees_on(self, pointer: Pointer, ends: [List<Size>]) -> Bool {
+  leads_elsewhere(pointer, @positions, ends) == reading.is_good(pointer, @recorded, @pointers)
+    and every from, entry in @entries {
+      every end, target in @entries {
+        sends(pointer, from, end, @positions, ends)
+          == (pointer.from == entry.term
+            and entry.term != target.term
+            and @ends_at(pointer.to, target.term))
+      }
+    }
+}
+
+proof fn ends_agree(survey: Survey, pointer: Pointer, ends: [List<Size>]) {
+  spec entries = survey.entries
+
+  require survey.is_right(), outline.is_outline_of(entries, survey.recorded), survey.places(pointer)
+  require ends.size == entries.size,
+    chains.has_ends_before(ends, ends.size, survey.has_pages, survey.sources)
+
+  // A lemma's lists have no limit, so it has to be told that these ones fit in a Term.
+  require every entry in entries {
+    any term: Term { term == entry.term }
+  }
+
+  claim survey.agrees_on(pointer, ends)
+
+  spec from = survey.positions[pointer.from]
+  pointer_is_followed(survey, pointer, from, survey.positions[pointer.to])
+  prove every a, first in entries {
+    every b, second in entries {
+      reading.same_entry(first.term, second.term, survey.recorded) == (a == b)
+    }
+  } by {
+    reading.same_entry_is_one(a, b, entries, survey.recorded)
+  }
+
+  prove every end, target in entries {
+    if sends(pointer, from, end, survey.positions, ends) {
+      reading.is_good(pointer, survey.recorded, survey.pointers)
+    }
+  } by {
+    // This names the end that makes it good, which spares the prover a long search.
+    prove survey.ends_at(pointer.to, target.term)
+      and not reading.same_entry(target.term, pointer.from, survey.recorded)
+  }
+}
