@@ -4,6 +4,7 @@
 - **Should a lone subentry fold into a heading that has pages or pointers of its own?** Here it doesn't, since the two entries' pages or pointers could no longer be told apart.
 - **Should a main discussion inside a longer span split it?** Here it does, so that each page is listed once: 12–15 with a main 13 gives `12, *13*, 14–15`.
 - **Is it a loop if an entry with pages points to a term that only points back?** Here it is, and it's refused, since the reader would end up where they began. Two entries that both have pages may point to each other.
+- **Should the built-in orders read "1,000" as one number?** Here its comma divides it, as in any other heading, so it sorts before "2".
 
 ## Rules that must always hold
 1. Expanding an entry's ranges gives exactly the pages that I recorded for it, and no term that I recorded goes missing.
@@ -13,6 +14,9 @@
 5. Every cross-reference leads to another entry that exists and has pages to look up.
 6. Pointers that only lead to one another are refused.
 7. Entries come in my sort order, whatever order I recorded them in.
+8. No term is listed twice, and every entry is a term that I recorded or a heading of one.
+9. An entry's cross-references are exactly where its own pointers lead, and in HTML each links to the entry that it names.
+10. A valid term, page or pointer is never refused.
 
 ## Other rules
 - Pages start at 1, and front matter ends by 3999, the last standard Roman numeral. A span that runs backwards is refused.

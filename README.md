@@ -2,7 +2,7 @@
 
 A Stet package that builds a back-of-book index. You record terms against pages, and it merges the pages into ranges, nests and sorts the entries, checks the cross-references, and returns text or HTML.
 
-Add it with `stet add PATH books/bookindex`, and put `may use Html` under its entry in your package.stet. It uses no ports.
+Add it with `stet add PATH books/bookindex`, and put `may use Html` under its entry in your package.stet. It uses no ports. Adding it and making your first release take about half a minute, since Stet checks many of its proofs again.
 
 ```stet
 import books/bookindex { Builder, Style, word_by_word }
@@ -71,12 +71,24 @@ expect without_article("The Hague") == SortKey { letter: "H", key: "hague" }
 ```
 
 ## What's proved
-These hold for `index.entries`, in any sort order:
-- Every recorded term has an entry. Its ranges expand to exactly the pages that were recorded for it, and exactly the main discussions are marked.
-- An entry's ranges are in the book's order, with no page twice and no two that could be joined. Each lies wholly in the front matter or wholly in the main pages.
-- Every cross-reference leads to another entry, which has pages of its own or in its subentries.
-- A pointer to a term that isn't in the index is refused, and so is one into a group of terms that have no pages and only point to one another. Otherwise, if the index is built, each entry that was given a pointer has a cross-reference.
+`add`, `add_main` and `refer` accept a call exactly if its pages and terms are valid, and then record just what they were given. A term is valid if it has a heading, and none of its headings is blank or has a control character once it's tidied. A call that's refused changes nothing.
 
-It's also proved that a shortened range reads back as its own first and last pages.
+`build` succeeds exactly if every pointer leads to pages at an entry other than its own. So it refuses a pointer to a term that isn't in the index, and one into a group of terms that have no pages and only point to one another. src/reading.stet defines where a pointer leads.
 
-The rest is only tested: tidying a term's spelling, sorting, folding, which entries a chain of pointers ends at, that good pointers are accepted, each convention's choice of digits, Roman numerals, and laying the entries out as text and HTML. tests/model.tests compares whole indexes with a plain indexer's, and test/large.stet indexes 500,000 occurrences in about a second. Some lookups inside the package are checked at run time and not proved.
+These hold for `index.entries`:
+- There's one entry for each recorded term, one for each heading that has several subentries, and no other. Each is nested under the nearest entry that its term begins with, and its heading is the rest of its term, which is how a lone subentry is folded.
+- An entry's ranges expand to exactly the pages that were recorded for it, and exactly the main discussions are marked.
+- Its ranges are in the book's order, with no page twice and no two that could be joined. Each lies wholly in the front matter or wholly in the main pages.
+- Its cross-references are exactly the other entries at which its own pointers first come to pages, once each and in the index's order. So each leads to an entry with pages, its own or its subentries', and an entry has some exactly if it was given a pointer.
+- Each entry is under the letter that your order gives its first heading. A letter's entries are together, sorted level by level by key and then by spelling, and the letters go by their first entries.
+
+What's said of `build` and its entries is proved for any sort order that has no effects. It's also proved that a shortened range reads back as its own first and last pages, that the package's own code doesn't panic, and that its loops end. The proofs take Stet's libraries on trust, and don't rule out a panic in those or in your sort order, or running out of memory.
+
+## What's only tested
+- Tidying a term's spelling.
+- The keys and letters that the two built-in orders give.
+- Which error a refusal gives, and which pointers it lists.
+- Each convention's choice of digits, and Roman numerals.
+- Laying the entries out as text and HTML, including the names in cross-references and where links lead.
+
+tests/model.tests compares whole indexes with a plain indexer's, in several orders and styles, and follows each link in their HTML. test/large.stet indexes 500,000 occurrences in under a second. test/as_a_user.sh adds the package to a new program, checks that it isn't warned of guards or loops, and releases that program.
