@@ -88,6 +88,15 @@ test "a lone subentry is folded into its heading, at any level" {
     """
 }
 
+test "a folded subentry isn't mistaken for a page" {
+  var builder = Builder()
+  builder.add(["Apollo", "11"], :page(42))
+  builder.add(["axes", "x"], :page(7))
+  builder.refer(["astronauts"], ["Apollo"])
+  expect builder.build(word_by_word).text()
+    == "A\nApollo: 11, 42\nastronauts. See Apollo: 11\naxes: x, 7\n"
+}
+
 test "a heading with pages of its own keeps its lone subentry apart" {
   var builder = Builder()
   builder.add(["bread"], :page(1))
