@@ -1,0 +1,56 @@
+// Reads a printed line as a reader would, knowing nothing of how it was put together.
+
+import bookindex { Builder, Locator, Shortening, Style, word_by_word }
+
+type FirstPage = Int where 1 <= it <= 3900
+type Length = Int where 0 <= it <= 99
+
+data Pages { is_front: Bool, first: FirstPage, length: Length, is_main: Bool }
+
+// The line of an index that has just this term.
+fn line_of(term: [Str], pages: Pages, shortening: Shortening) -> Text {
+  last = pages.first + pages.length
+  locator: Locator = if pages.is_front {
+    :front_span(pages.first, last)
+  } else {
+    :span(pages.first, last)
+  }
+
+  var builder = Builder()
+  if pages.is_main { builder.add_main(term, locator) } else { builder.add(term, locator) }
+  builder.build(word_by_word).text(Style { shortening }).lines()[1]
+}
+
+// Whatever follows a comma, and is a number or a range of them, is taken for pages.
+fn pages_read(line: Str) -> List<Str> {
+  line.split_text(", ").list()[1..].filter(item => {
+    item.trim_chars("*").replace("–", "-").split('-').all(end => is_number(end))
+  })
+}
+
+fn is_number(word: Str) -> Bool {
+  word.to_u64() is not none or (word != "" and word.bytes.all(c => "ivxlcdm".has(c)))
+}
+
+test "a line shows its own pages and no others, even if a subheading looks like pages" (
+  pages: Pages,
+  decoy: Pages,
+  shortening: Shortening,
+) {
+  recorded = line_of(["war"], pages, shortening).trim_prefix("war, ")
+  lookalike = line_of(["war"], decoy, shortening).trim_prefix("war, ")
+  for subheading in [Text(lookalike), lookalike.replace("–", "-"), "{lookalike}, causes of"] {
+    terms: List<List<Str>> = [
+      ["war", subheading],
+      ["war", "at sea", subheading],
+      ["war", subheading, "at sea"],
+      ["war", subheading, subheading],
+    ]
+
+    for term in terms {
+      line = line_of(term, pages, shortening)
+      expect pages_read(line) == [recorded]
+      expect line.replace(": ", ", ") == "{term.join(", ")}, {recorded}"
+    }
+  }
+}
