@@ -17,6 +17,7 @@
 8. No term is listed twice, and every entry is a term that I recorded or a heading of one.
 9. An entry's cross-references are exactly where its own pointers lead, and in HTML each links to the entry that it names.
 10. A valid term, page or pointer is never refused.
+11. Folding never makes a subheading read as a page.
 
 ## Other rules
 - Pages start at 1, and front matter ends by 3999, the last standard Roman numeral. A span that runs backwards is refused.
@@ -27,7 +28,7 @@
 - Headings whose sort keys tie go by their code points. A folded entry sorts by its first heading.
 - Letters come in the order of their first keys, and each is listed once.
 - The built-in orders list headings with no letter or digit under "Symbols", and then those that start with a digit under "0–9". A comma or an opening parenthesis sorts before a space, a hyphen or a slash counts as a space, and other punctuation and invisible characters are ignored.
-- Folding works at every level, and joins headings with a comma.
+- Folding works at every level, and joins headings with commas. If a folded subheading could be taken for pages, as `11`, `1914–18` or `x` could, it joins them with colons: `Apollo: 11, 42`.
 - A chain of pointers ends at the first entry with pages, its own or its subentries'. An entry with none passes the reader on through its own pointers and its subentries'.
 - A loop of pointers is accepted if it has a way out to another entry with pages.
 - A cross-reference names its target as it's printed: `bread: rye` for a subentry, and `bread, rye` for a folded entry, even if the pointer only said `bread`. Targets are listed once each, in the index's order.

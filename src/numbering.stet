@@ -1,6 +1,6 @@
 // How a range's page numbers are written.
 
-import ./ranges { Range }
+import ./ranges { Range, last_front_page }
 
 // A convention for how much of a range's second number is written.
 pub type Shortening =
@@ -94,6 +94,18 @@ fn roman(page: Int) -> Text {
   }
 
   numeral
+}
+
+const roman_numerals: Set<Text> = Set.of(List.filled_by(last_front_page, at => roman(at + 1)))
+
+// Whether a reader who met the text in a list of pages would take the start of it for more pages.
+pub fn looks_like_pages(text: Str) -> Bool {
+  item = text.cut_text(", ").0.trim_chars("*")
+  item.replace("–", "-").split('-').all(end => looks_like_page(end))
+}
+
+fn looks_like_page(word: Str) -> Bool {
+  roman_numerals.has(word) or (not word.is_empty() and word.bytes.all(c => c.is_digit()))
 }
 
 proof fn digits_only_grow(small: Int, large: Int) {

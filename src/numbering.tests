@@ -92,3 +92,16 @@ test "front matter is never shortened" {
   range = Range { part: :front, first: 21, last: 23, is_main: false }
   expect label(range, each(Shortening.all)) == "xxi–xxiii"
 }
+
+test looks_like_pages {
+  "1992"      => true
+  "1914-18"   => true
+  "xiv"       => true
+  "4, origin" => true
+  "4 July"    => false
+  "1990s"     => false
+  "3-D"       => false
+  "civil"     => false
+  "XIV"       => false
+  "-"         => false
+}

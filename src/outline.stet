@@ -2,6 +2,7 @@
 
 part proofs/outline
 
+import ./numbering { looks_like_pages }
 import ./ordering { FiledTerm, Keys, SortKey }
 import ./ranges { Range, is_merged, same_pages }
 import ./terms { Term }
@@ -98,7 +99,15 @@ pub spec fn is_folded(entries: [Entry]) -> Bool {
 }
 
 spec fn shows_from(entry: Entry, level: Int) -> Bool {
-  0 <= level <= entry.term.size and entry.heading == entry.term[level..].join(", ")
+  0 <= level <= entry.term.size and shows(entry.heading, entry.term[level..])
+}
+
+spec fn shows(printed: Text, headings: [Text]) -> Bool {
+  if any level in 1..headings.size { looks_like_pages(headings[level]) } {
+    printed == headings.join(": ")
+  } else {
+    printed == headings.join(", ")
+  }
 }
 
 // Whether each position that an entry holds is an entry's, and each subentry comes after its
@@ -210,7 +219,7 @@ fn nest(sorted: [FiledTerm], recorded: Recorded) -> List<Entry> {
     entries.push(Entry {
       term: filed.term,
       letter: filed.letter,
-      heading: filed.term[levels_above..].join(", "),
+      heading: fold(filed.term[levels_above..]),
       depth: open.size,
       parent,
       ranges: if recorded.get(filed.term) is some(found) { ranges.merge(found) } else { [] },
@@ -220,4 +229,15 @@ fn nest(sorted: [FiledTerm], recorded: Recorded) -> List<Entry> {
   }
 
   entries
+}
+
+// Puts headings on one line. Pages follow commas too, so "Apollo, 11" would seem to give a page.
+fn fold(headings: [Text]) -> Text {
+  claim shows(result, headings)
+
+  for level in 1..headings.size {
+    if looks_like_pages(headings[level]) { return headings.join(": ") }
+  }
+
+  headings.join(", ")
 }

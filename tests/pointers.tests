@@ -35,7 +35,9 @@ test "a chain is followed through subentries that only point onward" {
 
 test "a target is named as it's printed" {
   expect lines(["b/x", "c/x", "c/y"], [("a", "b"), ("a", "b/x"), ("a", "c/y")])[0]
-    == "a. See b, x; c: y"
+    == "a. See b: x; c: y"
+  expect lines(["b/p", "c/p", "c/q"], [("a", "b"), ("a", "b/p"), ("a", "c/q")])[0]
+    == "a. See b, p; c: q"
 }
 
 test "a heading with a pointer of its own keeps its lone subentry apart" {
