@@ -23,6 +23,15 @@ test "entries are sorted under letters, with their pages merged" {
     """
 }
 
+test "a soft hyphen or a byte order mark doesn't make a second entry" {
+  var builder = Builder()
+  builder.add(["sourdough"], :page(1))
+  builder.add(["sour\u{ad}dough"], :page(2))
+  builder.add(["\u{feff}sourdough"], :page(3))
+  builder.refer(["starter"], ["sour\u{200b}dough"])
+  expect builder.build(word_by_word).text() == "S\nsourdough, 1–3\nstarter. See sourdough\n"
+}
+
 test "subentries nest under headings, even those that weren't recorded themselves" {
   var builder = Builder()
   builder.add(["bread", "wheat"], :page(4))
