@@ -29,3 +29,31 @@ test "tidying doesn't change whether a heading is accepted" (heading: Text) {
     expect normalize([term[0]]) == term
   }
 }
+
+fn spelling(heading: Str) -> Text? {
+  normalize([heading])[0] catch _ { none }
+}
+
+test "a hint about where a line may break never changes a term" (before: Text, after: Text) {
+  for hint in ["\u{ad}", "\u{200b}", "\u{2060}", "\u{feff}"] {
+    for (left, right) in [("", ""), ("a ", " b"), ("e", "\u{301}")] {
+      expect spelling("{before}{left}{hint}{right}{after}")
+        == spelling("{before}{left}{right}{after}")
+    }
+  }
+}
+
+// Joiners, variation selectors and direction marks are invisible, but change how others are drawn.
+test "tidying loses nothing that shows, or that changes what shows" (heading: Text) {
+  shapers = ['\u{200c}', '\u{200d}', '\u{200e}', '\u{200f}', '\u{fe0f}']
+  given = "a{heading}{shapers.map(c => "{c}b").join("")}"
+  if spelling(given) is some(tidied) {
+    shown = [given, tidied].map(text => {
+      unicode.nfd(text).chars
+        .filter(c => shapers.has(c) or not (c.is_space() or unicode.is_default_ignorable(c)))
+        .sorted()
+    })
+
+    expect shown[0] == shown[1]
+  }
+}
