@@ -23,7 +23,7 @@
 - Pages start at 1, and front matter ends by 3999, the last standard Roman numeral. A span that runs backwards is refused.
 - A span can't be given from the front matter into the main pages. The caller records its two halves.
 - Even two neighboring pages become a range, unless only one of them is a main discussion.
-- Headings are trimmed, each run of whitespace becomes one space, and accents are composed. Headings that differ in case are different entries.
+- Headings are trimmed, each run of whitespace becomes one space, and accents are composed. Soft hyphens, zero-width spaces, word joiners and byte order marks are dropped. Headings that differ in case are different entries.
 - A heading that's blank, or has a control character other than whitespace, is refused.
 - Headings whose sort keys tie go by their code points. A folded entry sorts by its first heading.
 - Letters come in the order of their first keys, and each is listed once.

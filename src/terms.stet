@@ -48,9 +48,17 @@ pub fn normalize(headings: [Str]) -> Term fails TermError {
   term
 }
 
-// Headings that print alike have to be one entry, so this trims each, makes each run of whitespace
-// one space, and composes accents. That also keeps a heading from adding a line to a text index.
-fn tidy(heading: Str) -> Text { unicode.nfc(unicode.words(heading).join(" ")) }
+// Headings that print alike have to be one entry, so this drops hints about line breaks, trims
+// each, makes each run of whitespace one space, and composes accents. That also keeps a heading
+// from adding a line to a text index.
+fn tidy(heading: Str) -> Text {
+  unhinted = unicode.split_where(heading, c => is_break_hint(c)).join("")
+  unicode.nfc(unicode.words(unhinted).join(" "))
+}
+
+// A soft hyphen, a zero-width space, a word joiner or a byte order mark. Other invisible characters
+// can change how their neighbors are drawn, so they stay.
+fn is_break_hint(c: Char) -> Bool { c is '\u{ad}' | '\u{200b}' | '\u{2060}' | '\u{feff}' }
 
 fn is_blank(heading: Str) -> Bool {
   heading.chars.all(c => c == ' ' or unicode.is_default_ignorable(c))
