@@ -24,6 +24,13 @@ test "case, accents and punctuation only break ties" {
   expect is_in_order(["C", "C#", "C++", "c", "cab"], word_by_word)
 }
 
+test "transliterated names, and rarer letters and digits, sort like any others" {
+  expect is_in_order(["Aaron", "ʿAbbasids", "Abel", "Qurʾan", "Qurtuba"], word_by_word)
+  expect is_in_order(["Italy", "I\u{fe20}u\u{fe21}rii", "Ivan"], word_by_word)
+  expect is_in_order(["ⲁⲛⲟⲕ", "Ⲃⲏⲥⲁ"], word_by_word)
+  expect is_in_order(["૯", "૧૦"], word_by_word)
+}
+
 test "numbers go by their values" {
   expect is_in_order(["$", "0", "9", "10", "M3", "M007", "M12", "v2.9", "v2.10"], word_by_word)
 }
