@@ -67,6 +67,38 @@ test "an invisible character is ignored, even inside a number" {
   expect places("{heading[..at]}{invisible}{heading[at..]}") == places(heading)
 }
 
+// Each character of a class, which is named as in a regular expression.
+fn all_in(class: Str) -> List<Char> {
+  var found = List<Char>()
+  for ends in (unicode.property_ranges(class) else panic("no such class")).chunks(2) {
+    for code in ends[0]..=ends[1] {
+      if Char.of(u32(code)) is some(c) { found.push(c) }
+    }
+  }
+
+  expect not found.is_empty()
+  found
+}
+
+test "no letter's case matters" {
+  for c in all_in("Cased_Letter") {
+    expect places("{unicode.upper_char(c)}") == places("{unicode.lower_char(c)}")
+  }
+}
+
+test "no accent matters, whether it's on a letter or beside one" {
+  // An iota subscript is left out, since Unicode takes one that's not composed for an iota.
+  on = all_in("Inherited").filter(c => c != '\u{345}')
+  for c in on + "ʹ\u{02ba}ʻʼʽʾʿˈˌː".char_list() { expect places("{c}ab{c}c") == places("abc") }
+}
+
+test "a digit of any script has its value" {
+  for c in all_in("Nd") {
+    value = unicode.digit_value(c) else panic("not a digit")
+    expect places("{c}{c} a{c}") == places("{value}{value} a{value}")
+  }
+}
+
 test "any two numbers go by their values" (a: u64, b: u64) {
   expect (word_by_word("M{a} bolt").key < word_by_word("M{b} bolt").key) == (a < b)
   expect (letter_by_letter("M{a} 9").key < letter_by_letter("M00{b} 9").key) == (a < b)
