@@ -177,10 +177,8 @@ pub fn word_by_word(heading: Str) -> SortKey { alphabetize(heading, between_word
 pub fn letter_by_letter(heading: Str) -> SortKey { alphabetize(heading, between_words: :nothing) }
 
 fn alphabetize(heading: Str, between_words: Gap) -> SortKey {
-  // Invisible characters go first, or one would split the number that it's in.
-  chars = text_search.fold(heading).chars.filter(c => not unicode.is_default_ignorable(c))
   var key = "", gap = Gap.nothing
-  for run in chars.chunks_by(c => c.is_digit()) {
+  for run in plain_chars(heading).chunks_by(c => c.is_digit()) {
     for c in if run[0].is_digit() { number_key(run) } else { copy run } {
       if c is ',' | '(' {
         gap = :qualifier
@@ -197,6 +195,19 @@ fn alphabetize(heading: Str, between_words: Gap) -> SortKey {
   // Unicode doesn't class "½" or a font's own glyph as a symbol, but a reader would.
   if not key.chars.any(c => unicode.is_letter(c) or unicode.is_digit(c)) { key.clear() }
   SortKey { letter: letter_heading(key), key }
+}
+
+// Returns a heading in one case, with ASCII digits, and with no accents or invisible characters,
+// which would split a number. On its own, text_search.fold only knows the commoner characters.
+fn plain_chars(heading: Str) -> List<Char> {
+  text_search.fold(unicode.fold_simple(heading)).chars
+    .filter(c => not unicode.is_default_ignorable(c) and not is_accent(c))
+    .map(c => if unicode.digit_value(c) is some(value) { Char("0123456789"[value]) } else { c })
+}
+
+// A mark that goes on a letter of any script, or one that stands beside it, as in "Qurʾan".
+fn is_accent(c: Char) -> Bool {
+  unicode.script(c) == :inherited or c is '\u{2b9}'..='\u{2ff}'
 }
 
 fn divides_words(c: Char) -> Bool {
