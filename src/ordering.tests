@@ -110,6 +110,13 @@ test "symbols come first, and then digits" {
   expect filed.map(each => each.letter) == ["Symbols", "0–9", "A"]
 }
 
+test "a fraction, or a raised or lowered digit, doesn't sort after Z" {
+  filed = sort_in([["zinc"], ["1 inch"], ["½ inch"], ["¹⁴C dating"]], word_by_word)
+  expect filed.map(each => each.letter) == ["Symbols", "Symbols", "0–9", "Z"]
+  expect is_in_order(["CO", "CO poisoning", "CO₂", "coal"], word_by_word)
+  expect is_in_order(["1 inch", "1¼ inch", "1½ inch", "2 inch"], word_by_word)
+}
+
 test "subentries stay with their heading, even if another heading has the same key" {
   terms: List<Term> = [["Turkey"], ["Turkey", "west"], ["turkey"], ["turkey", "roast"]]
   expect sort_in(terms.reversed(), word_by_word).map(filed => filed.term) == terms
