@@ -117,6 +117,30 @@ test "a fraction, or a raised or lowered digit, doesn't sort after Z" {
   expect is_in_order(["1 inch", "1¼ inch", "1½ inch", "2 inch"], word_by_word)
 }
 
+fn expect_a_proper_letter(heading: Str) {
+  for place in [word_by_word(heading), letter_by_letter(heading)] {
+    match place.letter {
+      "Symbols" => expect place.key < word_by_word("0").key
+      "0–9" => expect word_by_word("0").key <= place.key < word_by_word("a").key
+      else => expect place.letter.char_list() is [letter] and unicode.is_letter(letter)
+    }
+  }
+}
+
+test "any heading is under Symbols, 0–9 or a letter" (heading: Text) {
+  expect_a_proper_letter(heading)
+}
+
+test "no character that isn't a letter becomes a letter heading" {
+  for c in all_in(each("M", "N", "P", "S", "Z", "Cf")) + ['\u{e000}', '\u{10ffff}'] {
+    expect_a_proper_letter("{c} inch")
+  }
+}
+
+test "a vowel sign sorts as part of its word" {
+  expect is_in_order(["कम", "काम", "किला", "कुल"], word_by_word)
+}
+
 test "subentries stay with their heading, even if another heading has the same key" {
   terms: List<Term> = [["Turkey"], ["Turkey", "west"], ["turkey"], ["turkey", "roast"]]
   expect sort_in(terms.reversed(), word_by_word).map(filed => filed.term) == terms
