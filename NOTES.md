@@ -27,7 +27,7 @@
 - A heading that's blank, or has a control character other than whitespace, is refused.
 - Headings whose sort keys tie go by their code points. A folded entry sorts by its first heading.
 - Letters come in the order of their first keys, and each is listed once.
-- The built-in orders list headings with no letter or digit under "Symbols", and then those that start with a digit under "0–9". A comma or an opening parenthesis sorts before a space, a hyphen or a slash counts as a space, and other punctuation, invisible characters and marks such as the ʿ of "ʿAbbasids" are ignored. Digits of any script count by their values.
+- The built-in orders list headings with no letter or digit under "Symbols", and then those that start with a digit under "0–9". A sign such as ½ or ₂ sorts before the digits, and a heading that starts with one is under "Symbols". A comma or an opening parenthesis sorts before a space, a hyphen or a slash counts as a space, and other punctuation, invisible characters and marks such as the ʿ of "ʿAbbasids" are ignored. Digits of any script count by their values.
 - Folding works at every level, and joins headings with commas. If a folded subheading could be taken for pages, as `11`, `1914–18` or `x` could, it joins them with colons: `Apollo: 11, 42`.
 - A chain of pointers ends at the first entry with pages, its own or its subentries'. An entry with none passes the reader on through its own pointers and its subentries'.
 - A loop of pointers is accepted if it has a way out to another entry with pages.

@@ -172,6 +172,9 @@ table Gap   | mark: Str {
   nothing   | ""
 }
 
+// What comes before a sign in a key, to put it after the gaps and before any digit or letter.
+const sign_mark = "!"
+
 pub fn word_by_word(heading: Str) -> SortKey { alphabetize(heading, between_words: :space) }
 
 pub fn letter_by_letter(heading: Str) -> SortKey { alphabetize(heading, between_words: :nothing) }
@@ -186,14 +189,13 @@ fn alphabetize(heading: Str, between_words: Gap) -> SortKey {
         if gap != :qualifier { gap = between_words }
       } else if not unicode.is_punctuation_or_symbol(c) {
         if not key.is_empty() { key.add(gap.mark) }
+        if is_sign(c, is_first: key.is_empty()) { key.add(sign_mark) }
         key.push_char(c)
         gap = :nothing
       }
     }
   }
 
-  // Unicode doesn't class "½" or a font's own glyph as a symbol, but a reader would.
-  if not key.chars.any(c => unicode.is_letter(c) or unicode.is_digit(c)) { key.clear() }
   SortKey { letter: letter_heading(key), key }
 }
 
@@ -210,6 +212,12 @@ fn is_accent(c: Char) -> Bool {
   unicode.script(c) == :inherited or c is '\u{2b9}'..='\u{2ff}'
 }
 
+// Whether it's no part of a word or a number, like "½", "₂" or a font's own glyph.
+fn is_sign(c: Char, is_first: Bool) -> Bool {
+  if unicode.category(c) is :nonspacing_mark | :spacing_mark { return is_first }
+  not c.is_digit() and not unicode.is_letter(c)
+}
+
 fn divides_words(c: Char) -> Bool {
   c.is_space() or c == '/' or unicode.category(c) == :dash_punctuation
 }
@@ -221,6 +229,9 @@ fn number_key(digits: [Char]) -> List<Char> {
 }
 
 fn letter_heading(key: Str) -> Text {
-  first = key.chars.first() else return "Symbols"
-  if first.is_digit() { "0–9" } else { "{unicode.upper_char(first)}" }
+  match key.chars.first() {
+    some(first) if unicode.is_letter(first) => "{unicode.upper_char(first)}"
+    some(first) if first.is_digit() => "0–9"
+    else => "Symbols"
+  }
 }
