@@ -71,7 +71,7 @@ expect without_article("The Hague") == SortKey { letter: "H", key: "hague" }
 ```
 
 ## What's proved
-`add`, `add_main` and `refer` accept a call exactly if its pages and terms are valid, and then record just what they were given. A term is valid if it has a heading, and none of its headings is blank or has a control character once it's tidied. A call that's refused changes nothing.
+`add`, `add_main` and `refer` accept a call exactly if its pages and terms are valid, and then record just what they were given, with each term's spelling tidied. Pages are valid if they start at 1 or later and don't run backwards, and front matter ends by 3999. A term is valid if it has a heading, and none of its headings is blank or has a control character once it's tidied. A call that's refused changes nothing.
 
 `build` succeeds exactly if every pointer leads to pages at an entry other than its own. So it refuses a pointer to a term that isn't in the index, and one into a group of terms that have no pages and only point to one another. src/reading.stet defines where a pointer leads.
 
@@ -85,10 +85,11 @@ These hold for `index.entries`:
 What's said of `build` and its entries is proved for any sort order that has no effects. It's also proved that a shortened range reads back as its own first and last pages, that the package's own code doesn't panic, and that its loops end. The proofs take Stet's libraries on trust, and don't rule out a panic in those or in your sort order, or running out of memory.
 
 ## What's only tested
-- Tidying a term's spelling.
+- Tidying a term's spelling, which decides whether two spellings are one term. Different terms can still print alike, as `["bread, rye"]` and a folded `["bread", "rye"]` do.
+- Telling which folded subheadings could be taken for pages, and so get a colon, as in `Apollo: 11, 42`.
 - The keys and letters that the two built-in orders give.
 - Which error a refusal gives, and which pointers it lists.
 - Each convention's choice of digits, and Roman numerals.
 - Laying the entries out as text and HTML, including the names in cross-references and where links lead.
 
-tests/model.tests compares whole indexes with a plain indexer's, in several orders and styles, and follows each link in their HTML. test/large.stet indexes 500,000 occurrences in under a second. test/as_a_user.sh adds the package to a new program, checks that it isn't warned of guards or loops, and releases that program.
+tests/model.tests compares whole indexes with a plain indexer's, in several orders and styles, and follows each link in their HTML. tests/read_back.tests reads the pages back from printed lines. test/large.stet indexes 500,000 occurrences in under a second. test/as_a_user.sh adds the package to a new program, checks that it isn't warned of guards or loops, and releases that program.
