@@ -70,6 +70,12 @@ fn without_article(heading: Str) -> SortKey { word_by_word(heading.trim_prefix("
 expect without_article("The Hague") == SortKey { letter: "H", key: "hague" }
 ```
 
+## Limits
+- A point divides a number, as in a version, so "1.5 mm" sorts before "1.25 mm". Give decimals the same number of places, as in "1.50 mm", or pass your own order.
+- A folded entry may print like another heading: `["bread", "rye"]` and `["bread, rye"]` are two entries that can both say `bread, rye`. Record both the same way if they're one term, and otherwise reword one.
+- A heading that ends with a number prints as you gave it, so "Paris, 1919" on page 4 gives `Paris, 1919, 4`. Write "Paris (1919)".
+- Spellings that differ by an apostrophe, a hyphen, a ligature or a direction mark are different terms, as "O'Brien" and "O’Brien" are. Choose one spelling, and convert the others before you record them or point to them.
+
 ## What's proved
 `add`, `add_main` and `refer` accept a call exactly if its pages and terms are valid, and then record just what they were given, with each term's spelling tidied. Pages are valid if they start at 1 or later and don't run backwards, and front matter ends by 3999. A term is valid if it has a heading, and none of its headings is blank or has a control character once it's tidied. A call that's refused changes nothing.
 
@@ -85,7 +91,7 @@ These hold for `index.entries`:
 What's said of `build` and its entries is proved for any sort order that has no effects. It's also proved that a shortened range reads back as its own first and last pages, that the package's own code doesn't panic, and that its loops end. The proofs take Stet's libraries on trust, and don't rule out a panic in those or in your sort order, or running out of memory.
 
 ## What's only tested
-- Tidying a term's spelling, which decides whether two spellings are one term. Different terms can still print alike, as `["bread, rye"]` and a folded `["bread", "rye"]` do.
+- Tidying a term's spelling, which decides whether two spellings are one term.
 - Telling which folded subheadings could be taken for pages, and so get a colon, as in `Apollo: 11, 42`.
 - The keys and letters that the two built-in orders give.
 - Which error a refusal gives, and which pointers it lists.
