@@ -1,0 +1,46 @@
+// Checks the lines that small indexes print.
+
+import bookindex { Builder, Index, letter_by_letter, word_by_word }
+
+// The entries' lines, without the letter headings.
+fn lines(index: Index) -> List<Text> {
+  index.text().split_text("\n\n").list().flat_map(part => part.lines()[1..].map(line => Text(line)))
+}
+
+fn in_each_order(builder: Builder) -> Index {
+  if each(true, false) { builder.build(word_by_word) } else { builder.build(letter_by_letter) }
+}
+
+test "subentries with thousands commas go by size" {
+  var builder = Builder()
+  builder.add(["drill", "800 rpm"], :page(1))
+  builder.add(["drill", "1,200 rpm"], :page(3))
+  builder.add(["drill", "950 rpm"], :page(5))
+  builder.add(["drill", "10,000 rpm"], :page(7))
+  builder.add(["drill", "2,400 rpm"], :page(9))
+  expect lines(in_each_order(builder)) == [
+    "drill", "  800 rpm, 1", "  950 rpm, 5", "  1,200 rpm, 3", "  2,400 rpm, 9", "  10,000 rpm, 7",
+  ]
+}
+
+test "a thousands comma is part of its number, and any other comma divides" {
+  var builder = Builder()
+  headings = [
+    "1001 Nights", "1000 Guineas", "1,000 Guineas", "999 calls", "12,345,678", "2 cats", "2,4-D",
+    "1,0000",
+  ]
+
+  for heading in headings { builder.add([heading], :page(1)) }
+  expect in_each_order(builder).text() == """
+    0–9
+    1,0000, 1
+    2,4-D, 1
+    2 cats, 1
+    999 calls, 1
+    1,000 Guineas, 1
+    1000 Guineas, 1
+    1001 Nights, 1
+    12,345,678, 1
+
+    """
+}
