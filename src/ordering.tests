@@ -62,7 +62,7 @@ test "other punctuation is ignored, and so is any at either end" {
 
 test "an invisible character is ignored, even inside a number" {
   invisible = each("\u{ad}", "\u{200b}", "\u{200d}", "\u{200e}", "\u{2060}", "\u{3164}", "\u{feff}")
-  heading = "M102, a bolt"
+  heading = each("M102, a bolt", "1,200", "1,2000")
   at = each(0..=heading.size)
   expect places("{heading[..at]}{invisible}{heading[at..]}") == places(heading)
 }
@@ -96,12 +96,36 @@ test "a digit of any script has its value" {
   for c in all_in("Nd") {
     value = unicode.digit_value(c) else panic("not a digit")
     expect places("{c}{c} a{c}") == places("{value}{value} a{value}")
+    expect places("{c},{c}{c}{c}") == places("{value}".repeat(4))
   }
 }
 
 test "any two numbers go by their values" (a: u64, b: u64) {
   expect (word_by_word("M{a} bolt").key < word_by_word("M{b} bolt").key) == (a < b)
   expect (letter_by_letter("M{a} 9").key < letter_by_letter("M00{b} 9").key) == (a < b)
+}
+
+test "any two numbers go by their values, with or without commas" (a: Size, b: Size) {
+  for (before, after) in [("", ""), ("M", "x"), ("$", ", net"), ("1914, ", ".5"), ("2–", ",4-D")] {
+    for first in ["{a}", a.with_commas()] {
+      for second in ["{b}", b.with_commas()] {
+        left = places("{before}{first}{after}")
+        right = places("{before}{second}{after}")
+        expect (left.0.key < right.0.key, left.1.key < right.1.key) == (a < b, a < b)
+        expect (left == right) == (a == b)
+      }
+    }
+  }
+}
+
+// A parenthesis divides just as a comma does, and is never part of a number.
+test "a comma divides unless it has a digit before it and exactly three after it" {
+  before = each("", "a", "1", "12", "123", "1234", "1 ", "1.", "1,", "1,234", "1,23", "½")
+  digits = "05678"[..each(0..=5)]
+  after = each("", "th", " 9", ",9", ",999", ".9", "²")
+  is_joined = before.bytes.last() is some(last) and last.is_digit() and digits.size == 3
+  expect places("{before},{digits}{after}")
+    == places("{before}{if is_joined { "" } else { "(" }}{digits}{after}")
 }
 
 test "symbols come first, and then digits" {
