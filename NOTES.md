@@ -1,7 +1,6 @@
 # Notes
 
 ## Open questions
-- **Should the built-in orders read "1,000" as one number?** Here its comma divides it, as in any other heading, so it sorts before "2".
 - **Should a heading that ends in "?" or "!" get a full stop before "See"?** Here it does: `Oklahoma!. See musicals`.
 
 ## Rules that must always hold
@@ -16,6 +15,7 @@
 9. An entry's cross-references are exactly where its own pointers lead, and in HTML each links to the entry that it names.
 10. A valid term, page or pointer is never refused.
 11. Folding never makes a subheading read as a page.
+12. In the built-in orders, a number sorts by its value whether or not it has thousands commas.
 
 ## Other rules
 - Pages start at 1, and front matter ends by 3999, the last standard Roman numeral. A span that runs backwards is refused.
@@ -30,6 +30,7 @@
 - Letters come in the order of their first keys, and each is listed once.
 - The built-in orders start with "Symbols", for headings that have no letter or digit or that start with a sign such as ½. Then come those that start with a digit, under "0–9". Inside a heading, such a sign sorts before the digits, so "CO₂" is before "coal".
 - In those orders, a comma or an opening parenthesis sorts before a space, a hyphen or a slash counts as a space, and other punctuation, invisible characters and marks such as the ʿ of "ʿAbbasids" are ignored. Digits of any script count by their values.
+- In those orders, a comma is part of a number if a digit comes just before it and exactly three come just after it. So "1,000" ties with "1000", though they stay two entries. Every other comma divides, as in "2,4-D", "1,0000" and "1914, 1918".
 - In those orders, a point divides a number, since nothing tells a decimal from a version.
 - Folding works at every level, and joins headings with commas. If a folded subheading could be taken for pages, as `11`, `1914–18` or `x` could, it joins them with colons: `Apollo: 11, 42`.
 - A lone subentry doesn't fold into a heading that has pages or pointers of its own.

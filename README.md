@@ -60,7 +60,7 @@ The style is optional. Its `see` and `see_also` change those words, and `id_pref
 | `:minimal` | 42–5 | 101–8 | 112–5 | 321–8 |
 
 ## Sort orders
-`word_by_word` puts "New York" before "Newark", and `letter_by_letter` puts it after. Both ignore case, accents and most punctuation, and put "M3" before "M12". For another alphabet or rule, pass any function that gives a heading its letter and a key to sort by:
+`word_by_word` puts "New York" before "Newark", and `letter_by_letter` puts it after. Both ignore case, accents and most punctuation, and put "M3" before "M12" and "950" before "1,200". For another alphabet or rule, pass any function that gives a heading its letter and a key to sort by:
 
 ```stet
 import books/bookindex { SortKey, word_by_word }

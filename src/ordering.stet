@@ -181,7 +181,7 @@ pub fn letter_by_letter(heading: Str) -> SortKey { alphabetize(heading, between_
 
 fn alphabetize(heading: Str, between_words: Gap) -> SortKey {
   var key = "", gap = Gap.nothing
-  for run in plain_chars(heading).chunks_by(c => c.is_digit()) {
+  for run in without_thousands_commas(plain_chars(heading)).chunks_by(c => c.is_digit()) {
     for c in if run[0].is_digit() { number_key(run) } else { copy run } {
       if c is ',' | '(' {
         gap = :qualifier
@@ -221,6 +221,24 @@ fn is_sign(c: Char, is_first: Bool) -> Bool {
 fn divides_words(c: Char) -> Bool {
   c.is_space() or c == '/' or unicode.category(c) == :dash_punctuation
 }
+
+fn without_thousands_commas(chars: [Char]) -> List<Char> {
+  var kept = List<Char>()
+  for at, c in chars {
+    if not is_thousands_comma(chars, at) { kept.push(c) }
+  }
+
+  kept
+}
+
+// Whether it's a comma with a digit just before it, and exactly three just after it.
+fn is_thousands_comma(chars: [Char], at: Size) -> Bool {
+  chars.get(at) == ','
+    and [-1, 1, 2, 3].all(step => has_digit(chars, at + step))
+    and not has_digit(chars, at + 4)
+}
+
+fn has_digit(chars: [Char], at: Int) -> Bool { chars.get(at) is some(c) and c.is_digit() }
 
 // Puts a 1 for each digit and then a 0 in front of a number, so that a shorter one sorts first.
 fn number_key(digits: [Char]) -> List<Char> {

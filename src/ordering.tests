@@ -125,7 +125,7 @@ test "a comma divides unless it has a digit before it and exactly three after it
   after = each("", "th", " 9", ",9", ",999", ".9", "²")
   is_joined = before.bytes.last() is some(last) and last.is_digit() and digits.size == 3
   expect places("{before},{digits}{after}")
-    == places("{before}{if is_joined { "" } else { "(" }}{digits}{after}")
+    == places("{before.replace("1,234", "1234")}{if is_joined { "" } else { "(" }}{digits}{after}")
 }
 
 test "symbols come first, and then digits" {
