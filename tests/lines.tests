@@ -44,3 +44,19 @@ test "a thousands comma is part of its number, and any other comma divides" {
 
     """
 }
+
+test "a folded number with a comma isn't mistaken for pages" {
+  var builder = Builder()
+  builder.add(["drill", "1,200"], :page(7))
+  builder.add(["lathe", "1,200–1,500"], :page(8))
+  builder.add(["saw", "1,200 rpm"], :page(9))
+  builder.add(["weeds", "2,4-D"], :page(10))
+  builder.refer(["auger"], ["drill"])
+  expect lines(builder.build(word_by_word)) == [
+    "auger. See drill: 1,200",
+    "drill: 1,200, 7",
+    "lathe: 1,200–1,500, 8",
+    "saw, 1,200 rpm, 9",
+    "weeds, 2,4-D, 10",
+  ]
+}
