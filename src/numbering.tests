@@ -94,14 +94,16 @@ test "front matter is never shortened" {
 }
 
 test looks_like_pages {
-  "1992"      => true
-  "1914-18"   => true
-  "xiv"       => true
-  "4, origin" => true
-  "4 July"    => false
-  "1990s"     => false
-  "3-D"       => false
-  "civil"     => false
-  "XIV"       => false
-  "-"         => false
+  "1992"           => true
+  "1914-18"        => true
+  "xiv"            => true
+  "4, origin"      => true
+  "1,200, or more" => true
+  "xii–1,200"      => true
+  "4 July"         => false
+  "1990s"          => false
+  "3-D"            => false
+  "civil"          => false
+  "XIV"            => false
+  "-"              => false
 }

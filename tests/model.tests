@@ -39,8 +39,11 @@ const first_pages = [1, 6, 16, 96, 100, 106, 116, 321, 996, 1096, 12_996]
 
 const all_spellings: List<Text> = [
   "a", "b", "Acme Inc.", "etc.", "New", "new", "New York", "Newark", "New, Arthur", "éclair", "M3",
-  "M12", "3D", "<&>",
+  "M12", "3D", "<&>", "11", "1,200", "950–1,200", "2,4-D",
 ]
+
+// Those that a reader could take for pages.
+const page_like: List<Text> = ["11", "1,200", "950–1,200"]
 
 fn random_term(edit rng: random.Rng) -> Text {
   var term = ""
@@ -136,11 +139,16 @@ fn Book.flattened(self, terms: [Text]) -> List<Text> {
 
 fn Book.listed(self) -> List<Text> { @flattened(@letters().flat_map(letter => @under(letter))) }
 
+// What's printed for a term, and for any lone subentries that are folded into it.
+fn Book.folded(self, unfolded: Str) -> Text {
+  headings = @headings(@line_of(unfolded)[unfolded.size - 1..])
+  headings.join(if headings[1..].any(each => page_like.has(each)) { ": " } else { ", " })
+}
+
 fn Book.name(self, term: Str) -> Text {
-  var name = @last_heading(term[..1])
+  var name = @folded(term[..1])
   for size in 1..term.size {
-    name.add(if @line_of(term[..size]) == term[..size] { ": " } else { ", " })
-    name.add(@headings(term)[size])
+    if @line_of(term[..size]) == term[..size] { name.add(": {@folded(term[..size + 1])}") }
   }
 
   name
@@ -214,7 +222,7 @@ fn Book.label(self, first: Int, last: Int, is_front: Bool) -> Text {
 
 fn Book.lines(self, unfolded: Str, indent: Str) -> Text {
   term = @line_of(unfolded)
-  var printed = "{indent}{@headings(term[unfolded.size - 1..]).join(", ")}{@pages(term)}"
+  var printed = "{indent}{@folded(unfolded)}{@pages(term)}"
   targets = @references(term)
   if not targets.is_empty() {
     see = if @pages(term) == "" and @children(term).is_empty() {

@@ -29,7 +29,8 @@ fn pages_read(line: Str) -> List<Str> {
 }
 
 fn is_number(word: Str) -> Bool {
-  word.to_u64() is not none or (word != "" and word.bytes.all(c => "ivxlcdm".has(c)))
+  is_arabic = word.replace(",", "").to_u64() is not none and word.trim_chars(",") == word
+  is_arabic or (word != "" and word.bytes.all(c => "ivxlcdm".has(c)))
 }
 
 test "a line shows its own pages and no others, even if a subheading looks like pages" (
@@ -52,5 +53,21 @@ test "a line shows its own pages and no others, even if a subheading looks like 
       expect pages_read(line) == [recorded]
       expect line.replace(": ", ", ") == "{term.join(", ")}, {recorded}"
     }
+  }
+}
+
+// Every string of these pieces, from one piece up to `most` of them.
+fn strings_of(pieces: [Str], most: Size) -> List<Text> {
+  if most == 0 { return [] }
+  rests = [Text("")] + strings_of(pieces, most - 1)
+  pieces.flat_map(piece => rests.map(rest => "{piece}{rest}"))
+}
+
+test "a fold has a colon exactly if a comma would make its subheading read as pages" {
+  pages = Pages { is_front: false, first: 7, length: 0, is_main: false }
+  for subheading in strings_of(["1", "200", ",", "–", "-", "D"], 5) {
+    with_comma = "war, {subheading}, 7"
+    expect line_of(["war", subheading], pages, :full)
+      == if pages_read(with_comma) == ["7"] { with_comma } else { "war: {subheading}, 7" }
   }
 }
