@@ -104,8 +104,10 @@ pub fn looks_like_pages(text: Str) -> Bool {
   item.replace("–", "-").split('-').all(end => looks_like_page(end))
 }
 
+// Whether it's a Roman numeral, or digits with any commas between them.
 fn looks_like_page(word: Str) -> Bool {
-  roman_numerals.has(word) or (not word.is_empty() and word.bytes.all(c => c.is_digit()))
+  if word.is_empty() or word.starts_with(",") or word.ends_with(",") { return false }
+  roman_numerals.has(word) or word.bytes.all(c => c.is_digit() or c == ',')
 }
 
 proof fn digits_only_grow(small: Int, large: Int) {
