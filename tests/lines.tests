@@ -60,3 +60,10 @@ test "a folded number with a comma isn't mistaken for pages" {
     "weeds, 2,4-D, 10",
   ]
 }
+
+test "a direction mark or a no-break hyphen doesn't let a folded number read as pages" {
+  var builder = Builder()
+  builder.add(["Apollo", "11\u{200e}"], :page(42))
+  builder.add(["war", "1914\u{2011}18"], :page(7))
+  expect lines(builder.build(word_by_word)) == ["Apollo: 11\u{200e}, 42", "war: 1914\u{2011}18, 7"]
+}
