@@ -1,6 +1,7 @@
 // Reads a printed line as a reader would, knowing nothing of how it was put together.
 
 import bookindex { Builder, Locator, Shortening, Style, word_by_word }
+import unicode
 
 type FirstPage = Int where 1 <= it <= 3900
 type Length = Int where 0 <= it <= 99
@@ -69,5 +70,26 @@ test "a fold has a colon exactly if a comma would make its subheading read as pa
     with_comma = "war, {subheading}, 7"
     expect line_of(["war", subheading], pages, :full)
       == if pages_read(with_comma) == ["7"] { with_comma } else { "war: {subheading}, 7" }
+  }
+}
+
+fn has_colon(subheading: Str) -> Bool {
+  pages = Pages { is_front: false, first: 7, length: 0, is_main: false }
+  line_of(["war", subheading], pages, :full).starts_with("war: ")
+}
+
+test "subheadings that print alike are folded alike" {
+  plain = each("11", "xii", "1,200-1,500", "4, origin", "4 July", "2,4-D")
+  for hyphen in ["\u{2010}", "\u{2011}", "\u{2012}"] {
+    expect has_colon(plain.replace("-", hyphen)) == has_colon(plain)
+  }
+
+  for code in 0..0x10000 {
+    if Char.of(u32(code)) is some(c) and unicode.is_default_ignorable(c) {
+      expect has_colon("{c} {plain}") == has_colon(plain)
+      for at in 0..=plain.size {
+        expect has_colon("{plain[..at]}{c}{plain[at..]}") == has_colon(plain)
+      }
+    }
   }
 }
