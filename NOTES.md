@@ -32,7 +32,7 @@
 - In those orders, a comma or an opening parenthesis sorts before a space, a hyphen or a slash counts as a space, and other punctuation, invisible characters and marks such as the ʿ of "ʿAbbasids" are ignored. Digits of any script count by their values.
 - In those orders, a comma is part of a number if a digit comes just before it and exactly three come just after it. So "1,000" ties with "1000", though they stay two entries. Every other comma divides, as in "2,4-D", "1,0000" and "1914, 1918".
 - In those orders, a point divides a number, since nothing tells a decimal from a version.
-- Folding works at every level, and joins headings with commas. If a folded subheading could be taken for pages, as `11`, `1914–18` or `x` could, it joins them with colons: `Apollo: 11, 42`. Digits with any commas between them count, alone or at either end of a range, but `1,200 rpm` and `2,4-D` don't.
+- Folding works at every level, and joins headings with commas. If a folded subheading could be taken for pages, as `11`, `1914–18` or `x` could, it joins them with colons: `Apollo: 11, 42`. Digits with any commas between them count, alone or at either end of a range, but `1,200 rpm` and `2,4-D` don't. Invisible characters and the kind of hyphen make no difference to that.
 - A lone subentry doesn't fold into a heading that has pages or pointers of its own.
 - A folded entry may print like another heading.
 - A chain of pointers ends at the first entry with pages, its own or its subentries'. An entry with none passes the reader on through its own pointers and its subentries'.

@@ -1,5 +1,6 @@
 // How a range's page numbers are written.
 
+import unicode
 import ./ranges { Range, last_front_page }
 
 // A convention for how much of a range's second number is written.
@@ -100,9 +101,13 @@ const roman_numerals: Set<Text> = Set.of(List.filled_by(last_front_page, at => r
 
 // Whether a reader who met the text in a list of pages would take the start of it for more pages.
 pub fn looks_like_pages(text: Str) -> Bool {
-  item = text.cut_text(", ").0.trim_chars("*")
-  item.replace("–", "-").split('-').all(end => looks_like_page(end))
+  visible = unicode.split_where(text, c => unicode.is_default_ignorable(c)).join("")
+  item = visible.trim_start().cut_text(", ").0.trim_chars("*")
+  unicode.split_where(item, c => is_range_dash(c)).all(end => looks_like_page(end))
 }
+
+// A hyphen, a no-break hyphen, a figure dash or an en dash.
+fn is_range_dash(c: Char) -> Bool { c is '-' | '\u{2010}'..='\u{2013}' }
 
 // Whether it's a Roman numeral, or digits with any commas between them.
 fn looks_like_page(word: Str) -> Bool {
