@@ -67,3 +67,44 @@ test "a direction mark or a no-break hyphen doesn't let a folded number read as 
   builder.add(["war", "1914\u{2011}18"], :page(7))
   expect lines(builder.build(word_by_word)) == ["Apollo: 11\u{200e}, 42", "war: 1914\u{2011}18, 7"]
 }
+
+test "a heading that ends a sentence gets no second stop" {
+  var builder = Builder()
+  builder.add(["musicals"], :page(1))
+  for heading in ["Oklahoma!", "“Who Cares?”", "‘Acme Inc.’"] {
+    builder.refer([heading], ["musicals"])
+  }
+
+  index = builder.build(word_by_word)
+  expect lines(index) == [
+    "‘Acme Inc.’ See musicals",
+    "musicals, 1",
+    "Oklahoma! See musicals",
+    "“Who Cares?” See musicals",
+  ]
+
+  expect index.html().text().contains(`>Oklahoma! <em>See</em> <a href="#index-1">musicals</a>`)
+}
+
+test "the stop stays after pages, a parenthesis or a quoted word" {
+  var builder = Builder()
+  builder.add(["musicals"], :page(1))
+  builder.add(["Help!"], :page(3))
+  for heading in ["Help!", "new (adj.)", "“Ode”"] { builder.refer([heading], ["musicals"]) }
+  expect lines(builder.build(word_by_word)) == [
+    "Help!, 3. See also musicals",
+    "musicals, 1",
+    "new (adj.). See musicals",
+    "“Ode”. See musicals",
+  ]
+}
+
+test "a heading with subentries, or a folded one, gets no second stop either" {
+  var builder = Builder()
+  builder.add(["musicals"], :page(1))
+  builder.add(["Oklahoma!", "cast"], :page(4))
+  builder.refer(["Oklahoma!"], ["musicals"])
+  builder.refer(["songs", "Why?"], ["musicals"])
+  expect lines(builder.build(word_by_word))
+    == ["musicals, 1", "Oklahoma! See also musicals", "  cast, 4", "songs, Why? See musicals"]
+}
