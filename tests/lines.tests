@@ -1,10 +1,27 @@
 // Checks the lines that small indexes print.
 
 import bookindex { Builder, Index, letter_by_letter, word_by_word }
+import html
 
 // The entries' lines, without the letter headings.
 fn lines(index: Index) -> List<Text> {
   index.text().split_text("\n\n").list().flat_map(part => part.lines()[1..].map(line => Text(line)))
+}
+
+// What a browser shows for each entry.
+fn html_lines(index: Index) -> List<Text> {
+  var shown = List<Text>(), is_in_entry = false
+  for token in html.tokens(index.html().text()) {
+    if token is :start(tag) and tag.name == "h2" { is_in_entry = false }
+    if token is :start(tag) and tag.name == "li" {
+      is_in_entry = true
+      shown.push("")
+    }
+
+    if is_in_entry and token is :text(text) { shown[shown.size - 1].add(text.replace("\n", "")) }
+  }
+
+  shown
 }
 
 fn in_each_order(builder: Builder) -> Index {
@@ -107,4 +124,39 @@ test "a heading with subentries, or a folded one, gets no second stop either" {
   builder.refer(["songs", "Why?"], ["musicals"])
   expect lines(builder.build(word_by_word))
     == ["musicals, 1", "Oklahoma! See also musicals", "  cast, 4", "songs, Why? See musicals"]
+}
+
+// Points from the heading wherever it can stand, and expects `stop` unless pages come between.
+fn expect_before_see(heading: Str, stop: Str) {
+  var builder = Builder()
+  builder.add(["z"], :page(1))
+  builder.add(["b", heading], :page(2))
+  builder.add(["c", heading, "x"], :page(3))
+  builder.add(["c"], :page(4))
+  pointing: List<List<Str>> = [[heading], ["b", heading], ["c", heading], ["d", heading]]
+  for term in pointing { builder.refer(term, ["z"]) }
+  index = builder.build(word_by_word)
+  expect lines(index) == [
+    "{heading}{stop} See z",
+    "b, {heading}, 2. See also z",
+    "c, 4",
+    "  {heading}{stop} See also z",
+    "    x, 3",
+    "d, {heading}{stop} See z",
+    "z, 1",
+  ]
+
+  expect html_lines(index) == lines(index).map(line => Text(line.trim_start()))
+}
+
+test "the stop is left out exactly after a sentence's end and any closing quotation marks" {
+  marks = ["", "”", "’", "»", "\"", "'"]
+  closing = marks[each(0..marks.size)] + marks[each(0..marks.size)]
+  for ending in [".", "?", "!", "?!", "...", ")?", "”!"] {
+    expect_before_see("a{ending}{closing}", stop: "")
+  }
+
+  for ending in ["", "!a", ".)", "?”)", "?]", ",", ":", "…", "?“", "?‘", "?«", "?›", "? ”"] {
+    expect_before_see("a{ending}{closing}", stop: ".")
+  }
 }

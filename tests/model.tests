@@ -39,11 +39,14 @@ const first_pages = [1, 6, 16, 96, 100, 106, 116, 321, 996, 1096, 12_996]
 
 const all_spellings: List<Text> = [
   "a", "b", "Acme Inc.", "etc.", "New", "new", "New York", "Newark", "New, Arthur", "éclair", "M3",
-  "M12", "3D", "<&>", "11", "1,200", "950–1,200", "2,4-D",
+  "M12", "3D", "<&>", "11", "1,200", "950–1,200", "2,4-D", "Help!", "“‘Why?’”", "“Ode”", "(adj.)",
 ]
 
 // Those that a reader could take for pages.
 const page_like: List<Text> = ["11", "1,200", "950–1,200"]
+
+// Those that end a sentence.
+const sentences: List<Text> = ["Acme Inc.", "etc.", "Help!", "“‘Why?’”"]
 
 fn random_term(edit rng: random.Rng) -> Text {
   var term = ""
@@ -231,7 +234,7 @@ fn Book.lines(self, unfolded: Str, indent: Str) -> Text {
       @style.see_also
     }
 
-    if not printed.ends_with(".") { printed.add(".") }
+    if not sentences.any(each => printed.ends_with(each)) { printed.add(".") }
     printed.add(" {see} {targets.map(target => @name(target)).join("; ")}")
   }
 
