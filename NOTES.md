@@ -1,7 +1,7 @@
 # Notes
 
 ## Open questions
-- **Should a heading that ends in "?" or "!" get a full stop before "See"?** Here it does: `Oklahoma!. See musicals`.
+None.
 
 ## Rules that must always hold
 1. Expanding an entry's ranges gives exactly the pages that I recorded for it, and no term that I recorded goes missing.
@@ -39,3 +39,4 @@
 - A loop of pointers is accepted if it has a way out to another entry with pages. So an entry with pages that points to a term that only points back is refused, and two entries that both have pages may point to each other.
 - A subentry may point to its own heading, if that has a line of its own, even if the only pages there are the subentry's.
 - A cross-reference names its target as it's printed: `bread: rye` for a subentry, and `bread, rye` for a folded entry, even if the pointer only said `bread`. Targets are listed once each, in the index's order.
+- No full stop goes before "See" or "See also" if the entry has no pages of its own and its printed heading ends in ".", "?" or "!", with or without closing quotation marks (”, ’, », " or ') after that: `Oklahoma! See musicals`. Everywhere else there's one, including after a closing parenthesis and after pages.

@@ -1,6 +1,7 @@
 // Prints an index's entries.
 
 import markup
+import unicode
 import ./numbering { Shortening }
 import ./outline { Entry, is_linked }
 
@@ -115,9 +116,14 @@ fn starts_letter(entries: [Entry], at: Size) -> Bool {
   at == 0 or entries[at].letter != entries[at - 1].letter
 }
 
-// What goes before an entry's cross-references. A heading such as "Acme Inc." has its own.
+// What goes before an entry's cross-references. A heading such as "Oklahoma!" has its own.
 fn full_stop(entry: Entry) -> Str {
-  if entry.ranges.is_empty() and entry.heading.ends_with(".") { "" } else { "." }
+  if entry.ranges.is_empty() and ends_sentence(entry.heading) { "" } else { "." }
+}
+
+fn ends_sentence(heading: Str) -> Bool {
+  (unquoted, _) = unicode.split_suffix_where(heading, c => c is '”' | '’' | '»' | '"' | '\'')
+  unquoted.bytes.last() is some('.' | '?' | '!')
 }
 
 fn see_words(entries: [Entry], at: Size, style: Style) -> Text {
