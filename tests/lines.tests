@@ -160,3 +160,13 @@ test "the stop is left out exactly after a sentence's end and any closing quotat
     expect_before_see("a{ending}{closing}", stop: ".")
   }
 }
+
+test "a fraction, or a raised or lowered digit, prints as it was given" {
+  var builder = Builder()
+  builder.add(["CO₂"], :page(1))
+  builder.add(["CO2"], :page(3))
+  builder.add(["m²"], :page(5))
+  builder.add(["m2"], :page(7))
+  builder.add(["½ inch"], :page(9))
+  expect lines(builder.build(word_by_word)) == ["½ inch, 9", "CO₂, 1", "CO2, 3", "m², 5", "m2, 7"]
+}
