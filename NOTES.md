@@ -16,6 +16,7 @@ None.
 10. A valid term, page or pointer is never refused.
 11. Folding never makes a subheading read as a page.
 12. In the built-in orders, a number sorts by its value whether or not it has thousands commas.
+13. Apart from its spacing, a heading looks in print as it did when I gave it.
 
 ## Other rules
 - Pages start at 1, and front matter ends by 3999, the last standard Roman numeral. A span that runs backwards is refused.

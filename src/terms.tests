@@ -43,17 +43,51 @@ test "a hint about where a line may break never changes a term" (before: Text, a
   }
 }
 
-// Joiners, variation selectors and direction marks are invisible, but change how others are drawn.
+// What a text shows: its words, with each character taken apart into those that Unicode says look
+// the same. Only hints about line breaks are left out. Joiners, variation selectors and direction
+// marks are invisible too, but they change how others are drawn.
+fn look(text: Str) -> Text {
+  var shown = "", is_after_space = false
+  for c in text.chars {
+    if c.is_space() {
+      is_after_space = true
+    } else if Int(c) is not (0xad | 0x200b | 0x2060 | 0xfeff) {
+      if is_after_space and shown != "" { shown.add(" ") }
+      shown.push_char(c)
+      is_after_space = false
+    }
+  }
+
+  unicode.nfd(shown)
+}
+
+// Another test checks which headings are refused.
+fn expect_the_same_look(heading: Str) {
+  if spelling(heading) is some(tidied) { expect look(tidied) == look(heading) }
+}
+
 test "tidying loses nothing that shows, or that changes what shows" (heading: Text) {
   shapers = ['\u{200c}', '\u{200d}', '\u{200e}', '\u{200f}', '\u{fe0f}']
-  given = "a{heading}{shapers.map(c => "{c}b").join("")}"
-  if spelling(given) is some(tidied) {
-    shown = [given, tidied].map(text => {
-      unicode.nfd(text).chars
-        .filter(c => shapers.has(c) or not (c.is_space() or unicode.is_default_ignorable(c)))
-        .sorted()
-    })
+  expect_the_same_look(heading)
+  expect_the_same_look("a{heading}{shapers.map(c => "{c}b").join("")}")
+}
 
-    expect shown[0] == shown[1]
+test "no character looks different once it's tidied, at either end of a heading or inside it" {
+  set_time_limit(120s)
+  for code in 0..=0x10ffff {
+    if Char.of(u32(code)) is some(c) and unicode.category(c) != :control {
+      heading = "{c}a{c}{c}1 {c}"
+      expect look(normalize([heading])[0]) == look(heading)
+    }
+  }
+}
+
+// A typesetter might make a dash of "--", an ellipsis of "...", or a ligature of "ffi".
+test "no three ASCII characters look different together once they're tidied" {
+  set_time_limit(120s)
+  printable = List.filled_by(95, at => Char(u8(32 + at)))
+  for a in printable {
+    heading = printable.flat_map(b => printable.map(c => "{a}{b}{c}")).join(" ")
+    expect look(normalize([heading])[0]) == look(heading)
   }
 }

@@ -1,7 +1,8 @@
 // Checks the lines that small indexes print.
 
-import bookindex { Builder, Index, letter_by_letter, word_by_word }
+import bookindex { Builder, Index, SortKey, letter_by_letter, word_by_word }
 import html
+import unicode
 
 // The entries' lines, without the letter headings.
 fn lines(index: Index) -> List<Text> {
@@ -169,4 +170,33 @@ test "a fraction, or a raised or lowered digit, prints as it was given" {
   builder.add(["m2"], :page(7))
   builder.add(["½ inch"], :page(9))
   expect lines(builder.build(word_by_word)) == ["½ inch, 9", "CO₂, 1", "CO2, 3", "m², 5", "m2, 7"]
+}
+
+// src/terms.tests checks the tidying, and this checks the rest of the way into print.
+fn expect_to_print(heading: Str) {
+  var builder = Builder()
+  builder.add(["a", heading], :page(1))
+  builder.add(["a", heading, "b", heading], :page(2))
+  builder.refer(["c"], ["a", heading, "b", heading])
+  index = builder.build(_ => SortKey { letter: "All", key: "" })
+  tidied = index.entries[0].term[1]
+  printed = ["a, {tidied}, 1", "  b, {tidied}, 2", "c. See a, {tidied}: b, {tidied}"]
+  expect lines(index) == printed
+  expect html_lines(index) == printed.map(line => Text(line.trim_start()))
+}
+
+test "every character of a heading is printed, in text and in HTML" {
+  set_time_limit(120s)
+  for block in 0..0x1100 {
+    chars = List.filled_by(256, at => Char.of(u32(block * 256 + at))).filter_map(c => c)
+    if chars.any(c => unicode.is_printable(c)) {
+      shown = chars.filter(c => unicode.category(c) != :control)
+      expect_to_print("a{shown.map(c => "{c}").join("")}")
+    }
+  }
+}
+
+test "no two ASCII characters are changed together as they're printed" {
+  printable = List.filled_by(95, at => Char(u8(32 + at)))
+  expect_to_print(printable.flat_map(a => printable.map(b => "{a}{b}{b}")).join(""))
 }
