@@ -32,8 +32,21 @@ fn deep_term() {
   }
 }
 
+fn long_headings() {
+  var builder = Builder()
+  number = "1{",000".repeat(250_000)}"
+  question = "Why?{"”".repeat(250_000)}"
+  builder.add(["drill", number], :page(7))
+  builder.refer([question], ["drill"])
+  if builder.build(word_by_word).text()
+      != "D\ndrill: {number}, 7\n\nW\n{question} See drill: {number}\n" {
+    panic("a long number or a long quotation was misprinted")
+  }
+}
+
 fn main() {
   many_entries()
   long_chain()
   deep_term()
+  long_headings()
 }
