@@ -1,7 +1,7 @@
 # Notes
 
 ## Open questions
-None.
+- **Should rule 13 cover CJK compatibility ideographs?** Here it doesn't. Unicode counts each as the same character as an ordinary ideograph, so composing accents prints U+FA19 as U+795E (神), which a Japanese font draws differently. Keeping them as given would split Korean spellings that look the same, such as U+F9E1 and U+674E (李), and so list one term twice.
 
 ## Rules that must always hold
 1. Expanding an entry's ranges gives exactly the pages that I recorded for it, and no term that I recorded goes missing.

@@ -75,6 +75,7 @@ expect without_article("The Hague") == SortKey { letter: "H", key: "hague" }
 - A folded entry may print like another heading: `["bread", "rye"]` and `["bread, rye"]` are two entries that can both say `bread, rye`. Record both the same way if they're one term, and otherwise reword one.
 - A heading that ends with a number prints as you gave it, so "Paris, 1919" on page 4 gives `Paris, 1919, 4`. Write "Paris (1919)".
 - Spellings that differ by an apostrophe, a hyphen, a ligature or a direction mark are different terms, as "O'Brien" and "O’Brien" are. Choose one spelling, and convert the others before you record them or point to them.
+- A CJK compatibility ideograph, such as U+FA19, prints as its ordinary form, which some fonts draw differently. To keep the variant, write the ordinary one with its variation selector, here U+795E U+FE00.
 
 ## What's proved
 `add`, `add_main` and `refer` accept a call exactly if its pages and terms are valid, and then record just what they were given, with each term's spelling tidied. Pages are valid if they start at 1 or later and don't run backwards, and front matter ends by 3999. A term is valid if it has a heading, and none of its headings is blank or has a control character once it's tidied. A call that's refused changes nothing.
@@ -91,11 +92,11 @@ These hold for `index.entries`:
 What's said of `build` and its entries is proved for any sort order that has no effects. It's also proved that a shortened range reads back as its own first and last pages, that the package's own code doesn't panic, and that its loops end. The proofs take Stet's libraries on trust, and don't rule out a panic in those or in your sort order, or running out of memory.
 
 ## What's only tested
-- Tidying a term's spelling, which decides whether two spellings are one term.
+- Tidying a term's spelling, which decides whether two spellings are one term, and that it doesn't change what a heading shows. That's tried on every character, by Unicode's rule for which spellings look the same.
 - Telling which folded subheadings could be taken for pages, and so get a colon, as in `Apollo: 11, 42`.
-- The keys and letters that the two built-in orders give.
+- The keys and letters that the two built-in orders give, including that numbers go by their values with or without thousands commas.
 - Which error a refusal gives, and which pointers it lists.
 - Each convention's choice of digits, and Roman numerals.
-- Laying the entries out as text and HTML, including the names in cross-references and where links lead.
+- Laying the entries out as text and HTML, including the stop before "See", the names in cross-references and where links lead.
 
-tests/model.tests compares whole indexes with a plain indexer's, in several orders and styles, and follows each link in their HTML. tests/read_back.tests reads the pages back from printed lines. test/large.stet indexes 500,000 occurrences in under a second. test/as_a_user.sh adds the package to a new program, checks that it isn't warned of guards or loops, and releases that program.
+tests/model.tests compares whole indexes with a plain indexer's, in several orders and styles, and follows each link in their HTML. tests/read_back.tests reads the pages back from printed lines, and tests/lines.tests reads back the headings and the stops. test/large.stet indexes 500,000 occurrences in under a second. test/as_a_user.sh adds the package to a new program, checks that it isn't warned of guards or loops, and releases that program.
