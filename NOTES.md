@@ -1,11 +1,11 @@
 # Notes
 
 ## Open questions
-- **Should rule 13 cover CJK compatibility ideographs?** Here it doesn't. Unicode counts each as the same character as an ordinary ideograph, so composing accents prints U+FA19 as U+795E (神), which a Japanese font draws differently. Keeping them as given would split Korean spellings that look the same, such as U+F9E1 and U+674E (李), and so list one term twice.
+None.
 
 ## Rules that must always hold
-1. Expanding an entry's ranges gives exactly the pages that I recorded for it, and no term that I recorded goes missing.
-2. A page is marked as a main discussion exactly if I marked it.
+1. Reading an entry's printed locators gives exactly the text pages, figures, tables and notes that I recorded for it. None is lost, added or turned into another kind, and no term that I recorded goes missing.
+2. Each of those is marked as a main discussion exactly if I marked it.
 3. A range never joins front matter to the main pages.
 4. A shortened page number reads back as the page that it stands for.
 5. Every cross-reference leads to another entry that exists and has pages to look up.
@@ -13,19 +13,27 @@
 7. Entries come in my sort order, whatever order I recorded them in.
 8. No term is listed twice, and every entry is a term that I recorded or a heading of one.
 9. An entry's cross-references are exactly where its own pointers lead, and in HTML each links to the entry that it names.
-10. A valid term, page or pointer is never refused.
-11. Folding never makes a subheading read as a page.
+10. A valid term, page, note or pointer is never refused.
+11. Folding never makes a subheading read as a page, a figure, a table or a note.
 12. In the built-in orders, a number sorts by its value whether or not it has thousands commas.
-13. Apart from its spacing, a heading looks in print as it did when I gave it.
+13. Apart from its spacing, a heading looks in print as it did when I gave it. The one exception is a CJK compatibility ideograph, which prints as its ordinary form.
 
 ## Other rules
 - Pages start at 1, and front matter ends by 3999, the last standard Roman numeral. A span that runs backwards is refused.
 - A span can't be given from the front matter into the main pages. The caller records its two halves.
 - Even two neighboring pages become a range, unless only one of them is a main discussion.
 - A main discussion splits a longer span, so that each page is listed once: 12–15 with a main 13 gives `12, *13*, 14–15`.
+- A figure or a table is on a page or over a span. A note is on one page, with a number from 1 up or with none. Each may be in either part of the book, and may be a main discussion.
+- Text, figures, tables and notes are kept apart, so none hides another or marks it as main. Anything recorded twice is listed once, as main if either was.
+- Figures merge with figures, and tables with tables, just as text pages do.
+- Notes on one page with consecutive numbers join, even two, unless only one of them is main. Notes never join across pages, and an unnumbered note joins nothing.
+- A mark comes once, after the page or range, and after a space if that's in Roman numerals: `12–14f`, `ix–x t`, `45n`, `xii n3`, `45nn3–5`. Note numbers are never shortened.
+- A main discussion's asterisks or bold type enclose its mark. In HTML, f and t are in `<i>`, and notes are upright.
+- An entry has one list: front matter first, and then by first page. Where those tie, the order is text, figure, table, unnumbered note, and then notes by number.
+- A figure, a table or a note counts as pages wherever a rule asks whether an entry has pages.
 - Headings are trimmed, each run of whitespace becomes one space, and accents are composed. Soft hyphens, zero-width spaces, word joiners and byte order marks are dropped. Headings that differ in case are different entries.
 - Spellings that differ by an apostrophe, a hyphen, a ligature, or an invisible joiner or direction mark are different terms.
-- A heading that the caller ends with a number prints as it was given.
+- A heading that the caller ends with a number, with or without a mark, prints as it was given.
 - A heading that's blank, or has a control character other than whitespace, is refused.
 - Headings whose sort keys tie go by their code points. A folded entry sorts by its first heading.
 - Letters come in the order of their first keys, and each is listed once.
@@ -34,6 +42,7 @@
 - In those orders, a comma is part of a number if a digit comes just before it and exactly three come just after it. So "1,000" ties with "1000", though they stay two entries. Every other comma divides, as in "2,4-D", "1,0000" and "1914, 1918".
 - In those orders, a point divides a number, since nothing tells a decimal from a version.
 - Folding works at every level, and joins headings with commas. If a folded subheading could be taken for pages, as `11`, `1914–18` or `x` could, it joins them with colons: `Apollo: 11, 42`. Digits with any commas between them count, alone or at either end of a range, but `1,200 rpm` and `2,4-D` don't. Invisible characters and the kind of hyphen make no difference to that.
+- A page with a mark, spaced as it would be printed, could be taken for pages too, alone or at either end of a range, even in an index with no marks. So `2n`, `4f–6`, `x t` and `45nn3–5` fold with colons, but `fit`, `4 t`, `4F`, `4ff` and `45nn3` don't. A note's number may have commas there, as a page's may.
 - A lone subentry doesn't fold into a heading that has pages or pointers of its own.
 - A folded entry may print like another heading.
 - A chain of pointers ends at the first entry with pages, its own or its subentries'. An entry with none passes the reader on through its own pointers and its subentries'.
