@@ -31,6 +31,7 @@ pub type Entry = outline.Entry
 pub type Style = printing.Style
 pub type Part = ranges.Part
 pub type PageNumber = ranges.PageNumber
+pub type Kind = ranges.Kind
 pub type Range = ranges.Range
 pub type Shortening = numbering.Shortening
 pub type SortKey = ordering.SortKey
@@ -45,15 +46,15 @@ pub fn Builder.new() -> Builder {
   Builder { recorded: Map(), pointers: [] }
 }
 
-// Records that a term is mentioned, as in `add(["bread", "rye"], :span(12, 15))`.
+// Records that a term is mentioned in the text, as in `add(["bread", "rye"], :span(12, 15))`.
 pub fn Builder.add(edit self, term: [Str], locator: Locator) fails TermError | PageError {
   claim succeeds == (terms.is_valid(term) and locator.is_valid())
   claim if fails { identical(self, old self) } else { @pointers == old @pointers }
   claim if succeeds {
-    adds(old @recorded, @recorded, terms.normalize(term), locators.to_range(locator, false))
+    adds(old @recorded, @recorded, terms.normalize(term), locators.to_range(locator, :text, false))
   }
 
-  @record(terms.normalize(term), locators.to_range(locator, is_main: false))
+  @record(terms.normalize(term), locators.to_range(locator, :text, is_main: false))
 }
 
 // Records a main discussion of a term. Its pages stay marked even if they're also added plainly.
@@ -61,10 +62,44 @@ pub fn Builder.add_main(edit self, term: [Str], locator: Locator) fails TermErro
   claim succeeds == (terms.is_valid(term) and locator.is_valid())
   claim if fails { identical(self, old self) } else { @pointers == old @pointers }
   claim if succeeds {
-    adds(old @recorded, @recorded, terms.normalize(term), locators.to_range(locator, true))
+    adds(old @recorded, @recorded, terms.normalize(term), locators.to_range(locator, :text, true))
   }
 
-  @record(terms.normalize(term), locators.to_range(locator, is_main: true))
+  @record(terms.normalize(term), locators.to_range(locator, :text, is_main: true))
+}
+
+// Records that a term occurs in a figure, which prints as "12f".
+pub fn Builder.add_figure(edit self, term: [Str], locator: Locator, is_main: Bool = false)
+    fails TermError | PageError {
+  claim succeeds == (terms.is_valid(term) and locator.is_valid())
+  claim if fails { identical(self, old self) } else { @pointers == old @pointers }
+  claim if succeeds {
+    adds(
+      old @recorded,
+      @recorded,
+      terms.normalize(term),
+      locators.to_range(locator, :figure, is_main),
+    )
+  }
+
+  @record(terms.normalize(term), locators.to_range(locator, :figure, is_main))
+}
+
+// Records that a term occurs in a table, which prints as "12t".
+pub fn Builder.add_table(edit self, term: [Str], locator: Locator, is_main: Bool = false)
+    fails TermError | PageError {
+  claim succeeds == (terms.is_valid(term) and locator.is_valid())
+  claim if fails { identical(self, old self) } else { @pointers == old @pointers }
+  claim if succeeds {
+    adds(
+      old @recorded,
+      @recorded,
+      terms.normalize(term),
+      locators.to_range(locator, :table, is_main),
+    )
+  }
+
+  @record(terms.normalize(term), locators.to_range(locator, :table, is_main))
 }
 
 fn Builder.record(edit self, term: Term, range: Range) {

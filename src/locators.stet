@@ -1,6 +1,6 @@
 // Pages as a caller gives them.
 
-import ./ranges { Part, Range, last_front_page }
+import ./ranges { Kind, Part, Range, Spot, last_front_page }
 
 // A span includes both its ends. One that runs from the front matter into the main pages has to be
 // given as two, since only the caller knows where the front matter ends.
@@ -36,12 +36,12 @@ pub spec fn Locator.is_valid(self) -> Bool {
   }
 }
 
-pub fn to_range(locator: Locator, is_main: Bool) -> Range fails PageError {
+pub fn to_range(locator: Locator, kind: Kind, is_main: Bool) -> Range fails PageError {
   claim succeeds == locator.is_valid()
   claim if succeeds { result.is_main == is_main }
   claim if succeeds {
-    every part: Part {
-      every page: Int { result.has(part, page) == locator.has(part, page) }
+    every spot: Spot {
+      ranges.covers(result, spot) == (spot.kind == kind and locator.has(spot.part, spot.page))
     }
   }
 
@@ -55,5 +55,5 @@ pub fn to_range(locator: Locator, is_main: Bool) -> Range fails PageError {
   if first < 1 { fail :below_one(first) }
   if last < first { fail :backwards(first, last) }
   if part == :front and last > last_front_page { fail :no_roman_numeral(last) }
-  Range { part, first, last, is_main }
+  Range { part, first, last, is_main, kind }
 }

@@ -1,7 +1,7 @@
 // How a range's page numbers are written.
 
 import unicode
-import ./ranges { Range, last_front_page }
+import ./ranges { Kind, Range, last_front_page }
 
 // A convention for how much of a range's second number is written.
 pub type Shortening =
@@ -11,8 +11,8 @@ pub type Shortening =
   | oxford      // 42–5, 101–8, 112–15, 321–8
   | minimal     // 42–5, 101–8, 112–5, 321–8
 
-// Returns the range as it's printed, without any mark for a main discussion. Roman numerals are
-// never shortened, since their ends can't be read alone.
+// Returns the range's pages as they're printed, without any mark. Roman numerals are never
+// shortened, since their ends can't be read alone.
 pub fn label(range: Range, shortening: Shortening) -> Text {
   claim if range.part == :body { reads_as(result, decimal(range.first), decimal(range.last)) }
 
@@ -25,6 +25,20 @@ pub fn label(range: Range, shortening: Shortening) -> Text {
   if range.first == range.last { return first }
   proof digits_only_grow(range.first, range.last)
   "{first}–{shorten(first, "{range.last}", fewest_digits(range, shortening))}"
+}
+
+// Returns what follows the pages, to say where on them the term is.
+pub fn mark(kind: Kind) -> Text {
+  match kind {
+    :text => ""
+    :figure => "f"
+    :table => "t"
+  }
+}
+
+// Returns what goes before a mark, so that it isn't read as part of a Roman numeral.
+pub fn gap(range: Range) -> Str {
+  if range.part == :front { " " } else { "" }
 }
 
 // Whether a reader takes the printed text for the pages that have these digits.

@@ -4,6 +4,7 @@ import markup
 import unicode
 import ./numbering { Shortening }
 import ./outline { Entry, is_linked }
+import ./ranges { Range }
 
 pub data Style {
   shortening: Shortening = :full,
@@ -35,13 +36,22 @@ fn text_line(entries: [Entry], at: Size, style: Style) -> Text {
   entry = entries[at]
   var line = "  ".repeat(entry.depth) + entry.heading
   for range in entry.ranges {
-    label = numbering.label(range, style.shortening)
-    line.add(if range.is_main { ", *{label}*" } else { ", {label}" })
+    locator = text_locator(range, style)
+    line.add(if range.is_main { ", *{locator}*" } else { ", {locator}" })
   }
 
   if entry.references.is_empty() { return line }
   targets = entry.references.map(target => full_name(entries, target))
   "{line}{full_stop(entry)} {see_words(entries, at, style)} {targets.join("; ")}"
+}
+
+fn text_locator(range: Range, style: Style) -> Text {
+  label = numbering.label(range, style.shortening)
+  if range.kind == :text {
+    label
+  } else {
+    label + numbering.gap(range) + numbering.mark(range.kind)
+  }
 }
 
 // A package's Html has to close each tag in the string that opens it. So this works from the last
@@ -87,10 +97,7 @@ fn html_line(entries: [Entry], at: Size, style: Style) -> Html {
 
   entry = entries[at]
   var parts: List<Html> = ["{entry.heading}"]
-  for range in entry.ranges {
-    label = numbering.label(range, style.shortening)
-    parts.push(if range.is_main { ", <strong>{label}</strong>" } else { ", {label}" })
-  }
+  for range in entry.ranges { parts.push(html_locator(range, style)) }
 
   for count, target in entry.references {
     parts.push(
@@ -104,6 +111,18 @@ fn html_line(entries: [Entry], at: Size, style: Style) -> Html {
   }
 
   "{parts}"
+}
+
+// Returns the locator with the comma before it.
+fn html_locator(range: Range, style: Style) -> Html {
+  if range.kind is :figure | :table {
+    label = numbering.label(range, style.shortening)
+    locator: Html = "{label}{numbering.gap(range)}<i>{numbering.mark(range.kind)}</i>"
+    return if range.is_main { ", <strong>{locator}</strong>" } else { ", {locator}" }
+  }
+
+  upright = text_locator(range, style)
+  if range.is_main { ", <strong>{upright}</strong>" } else { ", {upright}" }
 }
 
 fn has_subentries(entries: [Entry], at: Size) -> Bool {
