@@ -24,13 +24,16 @@ import ./src/terms
 pub type Term = terms.Term
 pub type TermError = terms.TermError
 pub type Locator = locators.Locator
+pub type Page = locators.Page
 pub type PageError = locators.PageError
+pub type NoteError = locators.NoteError
 pub type Pointer = pointers.Pointer
 pub type PointerError = pointers.PointerError
 pub type Entry = outline.Entry
 pub type Style = printing.Style
 pub type Part = ranges.Part
 pub type PageNumber = ranges.PageNumber
+pub type NoteNumber = ranges.NoteNumber
 pub type Kind = ranges.Kind
 pub type Range = ranges.Range
 pub type Shortening = numbering.Shortening
@@ -100,6 +103,28 @@ pub fn Builder.add_table(edit self, term: [Str], locator: Locator, is_main: Bool
   }
 
   @record(terms.normalize(term), locators.to_range(locator, :table, is_main))
+}
+
+// Records that a term occurs in a note, which prints as "45n3", or as "45n" if it has no number.
+pub fn Builder.add_note(
+  edit self,
+  term: [Str],
+  page: Page,
+  number: Int? = none,
+  is_main: Bool = false,
+) fails TermError | PageError | NoteError {
+  claim succeeds == (terms.is_valid(term) and locators.is_valid_note(page, number))
+  claim if fails { identical(self, old self) } else { @pointers == old @pointers }
+  claim if succeeds {
+    adds(
+      old @recorded,
+      @recorded,
+      terms.normalize(term),
+      locators.note_to_range(page, number, is_main),
+    )
+  }
+
+  @record(terms.normalize(term), locators.note_to_range(page, number, is_main))
 }
 
 fn Builder.record(edit self, term: Term, range: Range) {

@@ -33,6 +33,8 @@ pub fn mark(kind: Kind) -> Text {
     :text => ""
     :figure => "f"
     :table => "t"
+    :unnumbered_note => "n"
+    :notes(first, last) => if first == last { "n{first}" } else { "nn{first}–{last}" }
   }
 }
 

@@ -10,8 +10,11 @@ pub const last_front_page = 3999
 
 pub type PageNumber = Int where it >= 1
 
-// Where on its pages a term occurs.
-pub type Kind = text | figure | table
+pub type NoteNumber = Int where it >= 1
+
+// Where on its pages a term occurs. Numbered notes have the first and last of their numbers, which
+// are the same for a single note.
+pub type Kind = text | figure | table | unnumbered_note | notes(NoteNumber, NoteNumber)
 
 // Both ends are included. A range has just one part, so it can't join front matter to the body.
 pub data Range {
@@ -20,17 +23,31 @@ pub data Range {
   last: PageNumber,
   is_main: Bool,
   kind: Kind = :text,
-} where first <= last and (part == :body or last <= last_front_page)
+} where first <= last and (part == :body or last <= last_front_page) and fits(kind, first, last)
+
+// Notes are on one page, and their numbers don't run backwards.
+fn fits(kind: Kind, first_page: Int, last_page: Int) -> Bool {
+  match kind {
+    :text | :figure | :table => true
+    :unnumbered_note => first_page == last_page
+    :notes(first, last) => first_page == last_page and first <= last
+  }
+}
 
 pub spec fn Range.has(self, part: Part, page: Int) -> Bool {
   @part == part and @first <= page <= @last
 }
 
-// One thing that a reader can look up, such as a figure on page xi.
+// One thing that a reader can look up, such as a figure on page xi, or a single note on page 45.
 pub data Spot { part: Part, page: Int, kind: Kind }
 
 pub spec fn covers(range: Range, spot: Spot) -> Bool {
-  range.has(spot.part, spot.page) and range.kind == spot.kind
+  range.has(spot.part, spot.page)
+    and if range.kind is :notes(first, last) {
+      spot.kind is :notes(number, same) and number == same and first <= number <= last
+    } else {
+      spot.kind == range.kind
+    }
 }
 
 pub spec fn lists(ranges: [Range], spot: Spot) -> Bool {
@@ -61,15 +78,22 @@ pub spec fn stands_before(a: Range, b: Range) -> Bool {
   if a.first != b.first { return a.first < b.first }
   match a.kind {
     :text => b.kind != :text
-    :figure => b.kind == :table
-    :table => false
+    :figure => b.kind is not :text | :figure
+    :table => b.kind is :unnumbered_note | :notes(_, _)
+    :unnumbered_note => b.kind is :notes(_, _)
+    :notes(number, _) => b.kind is :notes(later, _) and number < later
   }
 }
 
 // Whether two ranges neither overlap nor could be joined.
 pub spec fn are_apart(a: Range, b: Range) -> Bool {
   gap = if a.is_main == b.is_main { 1 } else { 0 }
-  a.part != b.part or a.kind != b.kind or a.last + gap < b.first or b.last + gap < a.first
+  a.part != b.part or match (a.kind, b.kind) {
+    (:notes(a_first, a_last), :notes(b_first, b_last)) =>
+      a.first != b.first or a_last + gap < b_first or b_last + gap < a_first
+    (:unnumbered_note, :unnumbered_note) => a.first != b.first
+    else => a.kind != b.kind or a.last + gap < b.first or b.last + gap < a.first
+  }
 }
 
 // Returns the fewest ranges that list each recorded spot once. A spot that was recorded both as a
@@ -93,23 +117,37 @@ fn merge_series(series: [Range]) -> List<Range> {
   runs.merge(series.map(range => range.run())).map(run => series[0].over(run))
 }
 
-// Ranges only merge with others in the same series.
-fn Range.series(self) -> (Part, Int) { (@part, @kind.rank()) }
+// Ranges only merge with others in the same series. Notes start a new one on each page.
+fn Range.series(self) -> (Part, Int, Int) {
+  (@part, @kind.rank(), if @kind is :unnumbered_note | :notes(_, _) { @first } else { 0 })
+}
 
-fn Range.run(self) -> Run { Run { first: @first, last: @last, is_main: @is_main } }
+// The numbers by which a range is merged: those of its notes if it has any, or else its pages.
+fn Range.run(self) -> Run {
+  if @kind is :notes(first, last) { return Run { first, last, is_main: @is_main } }
+  Run { first: @first, last: @last, is_main: @is_main }
+}
 
 // Returns the range in the same series that has this run.
 fn Range.over(self, run: Run) -> Range {
+  if @kind is :notes(_, _) {
+    return Range { ..self, kind: :notes(run.first, run.last), is_main: run.is_main }
+  }
+
   Range { ..self, first: run.first, last: run.last, is_main: run.is_main }
 }
 
 // Where a range goes in an entry's list.
-fn Range.position(self) -> (Bool, Int, Int) { (@part == :body, @first, @kind.rank()) }
+fn Range.position(self) -> (Bool, Int, Int, Int) {
+  (@part == :body, @first, @kind.rank(), @run().first)
+}
 
 fn Kind.rank(self) -> Int {
   match self {
     :text => 0
     :figure => 1
     :table => 2
+    :unnumbered_note => 3
+    :notes(_, _) => 4
   }
 }

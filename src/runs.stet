@@ -1,4 +1,4 @@
-// Runs of consecutive numbers, such as pages, and how they're merged.
+// Runs of consecutive numbers, of pages or of notes, and how they're merged.
 
 // Both ends are included.
 pub data Run { first: Int, last: Int, is_main: Bool } where 1 <= first <= last
