@@ -26,11 +26,11 @@ pub data Range {
 } where first <= last and (part == :body or last <= last_front_page) and fits(kind, first, last)
 
 // Notes are on one page, and their numbers don't run backwards.
-fn fits(kind: Kind, first_page: Int, last_page: Int) -> Bool {
+fn fits(kind: Kind, first: Int, last: Int) -> Bool {
   match kind {
     :text | :figure | :table => true
-    :unnumbered_note => first_page == last_page
-    :notes(first, last) => first_page == last_page and first <= last
+    :unnumbered_note => first == last
+    :notes(first_note, last_note) => first == last and first_note <= last_note
   }
 }
 
@@ -102,19 +102,28 @@ pub fn merge(recorded: [Range]) -> List<Range> {
   claim same_pages(result, recorded)
   claim is_merged(result)
 
-  var merged = List<Range>()
-  for _, series in recorded.group_by(range => range.series()) {
-    merged.append(merge_series(series))
+  // Text comes out in order, so an entry that has nothing else is spared the grouping and the sort,
+  // which would double the time that it takes.
+  var merged =
+    merge_series(recorded, first_page(:front)) + merge_series(recorded, first_page(:body))
+  others = recorded.filter(range => range.kind != :text)
+  if others.is_empty() { return merged }
+
+  for _, group in others.group_by(range => range.series()) {
+    merged.append(merge_series(group, group[0]))
   }
 
   merged.sort_by(range => range.position())
   merged
 }
 
-fn merge_series(series: [Range]) -> List<Range> {
-  proved require series.size > 0 and every range in series { range.series() == series[0].series() }
+fn first_page(part: Part) -> Range { Range { part, first: 1, last: 1, is_main: false } }
 
-  runs.merge(series.map(range => range.run())).map(run => series[0].over(run))
+// Merges the ranges that are in the same series as the sample.
+fn merge_series(ranges: [Range], sample: Range) -> List<Range> {
+  given =
+    ranges.filter_map(range => if range.series() == sample.series() { range.run() } else { none })
+  runs.merge(given).map(run => sample.over(run))
 }
 
 // Ranges only merge with others in the same series. Notes start a new one on each page.
