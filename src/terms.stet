@@ -52,6 +52,9 @@ pub fn normalize(headings: [Str]) -> Term fails TermError {
 // each, makes each run of whitespace one space, and composes accents. That also keeps a heading
 // from adding a line to a text index.
 fn tidy(heading: Str) -> Text {
+  // ASCII has no hints and no accents.
+  if heading.is_ascii() { return unicode.words(heading).join(" ") }
+
   unhinted = unicode.split_where(heading, c => is_break_hint(c)).join("")
   unicode.nfc(unicode.words(unhinted).join(" "))
 }
