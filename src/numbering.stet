@@ -115,20 +115,47 @@ fn roman(page: Int) -> Text {
 
 const roman_numerals: Set<Text> = Set.of(List.filled_by(last_front_page, at => roman(at + 1)))
 
-// Whether a reader who met the text in a list of pages would take the start of it for more pages.
+// Whether a reader who met the text in a list of pages would take the start of it for more pages,
+// with or without marks.
 pub fn looks_like_pages(text: Str) -> Bool {
   visible = unicode.split_where(text, c => unicode.is_default_ignorable(c)).join("")
   item = visible.trim_start().cut_text(", ").0.trim_chars("*")
-  unicode.split_where(item, c => is_range_dash(c)).all(end => looks_like_page(end))
+
+  // Joined notes have a dash of their own, so "45nn3–5" comes in two pieces.
+  var needs_last_note = false
+  for piece in unicode.split_where(item, c => is_range_dash(c)) {
+    if not (if needs_last_note { is_number(piece) } else { looks_like_page(piece) }) {
+      return false
+    }
+
+    needs_last_note = piece.contains("nn")
+  }
+
+  not needs_last_note
 }
 
 // A hyphen, a no-break hyphen, a figure dash or an en dash.
 fn is_range_dash(c: Char) -> Bool { c is '-' | '\u{2010}'..='\u{2013}' }
 
-// Whether it's a Roman numeral, or digits with any commas between them.
-fn looks_like_page(word: Str) -> Bool {
+const mark_letters = ascii_set("ftn")
+
+// Whether it's a number or a Roman numeral, which may be followed by a mark up to its dash.
+fn looks_like_page(piece: Str) -> Bool {
+  at = piece.find_in(mark_letters) else return is_number(piece) or roman_numerals.has(piece)
+  page = piece[..at]
+  is_spaced_numeral = page.ends_with(" ") and roman_numerals.has(page.trim_end())
+  (is_number(page) or is_spaced_numeral) and looks_like_mark(piece[at..])
+}
+
+fn looks_like_mark(text: Str) -> Bool {
+  if text is "f" | "t" | "n" { return true }
+  (text.strip_prefix("nn") else text.strip_prefix("n")) is some(note) and is_number(note)
+}
+
+// Whether it's digits with any commas between them.
+fn is_number(word: Str) -> Bool {
   if word.is_empty() or word.starts_with(",") or word.ends_with(",") { return false }
-  roman_numerals.has(word) or word.bytes.all(c => c.is_digit() or c == ',')
+  word.bytes.all(c => c.is_digit() or c == ',')
 }
 
 proof fn digits_only_grow(small: Int, large: Int) {

@@ -106,4 +106,37 @@ test looks_like_pages {
   "civil"          => false
   "XIV"            => false
   "-"              => false
+  "45n"            => true
+  "45n3"           => true
+  "xii n3"         => true
+  "xii nn3-5"      => true
+  "12–14t"         => true
+  "ix–x f"         => true
+  "4f–6"           => true
+  "ix t–x"         => true
+  "4f–6t"          => true
+  "45n3–46n1"      => true
+  "45nn3–5–46"     => true
+  "44–45nn3–5"     => true
+  "1,200f"         => true
+  "45n1,200"       => true
+  "*13f*"          => true
+  "4f, shape of"   => true
+  "f"              => false
+  "n3"             => false
+  "xf"             => false
+  "x -5"           => false
+  "civil t"        => false
+  "4 n3"           => false
+  "4ff"            => false
+  "4f3"            => false
+  "4fn"            => false
+  "45nn"           => false
+  "45nn3"          => false
+  "45nn3–"         => false
+  "45nn3–x"        => false
+  "45nn3–5f"       => false
+  "45nnn3–5"       => false
+  "2nd"            => false
+  "4f orbitals"    => false
 }

@@ -79,6 +79,26 @@ test "a folded number with a comma isn't mistaken for pages" {
   ]
 }
 
+test "a folded subheading isn't mistaken for a figure, a table or a note" {
+  var builder = Builder()
+  builder.add(["chromosomes", "2n"], :page(5))
+  builder.add(["draft", "4F"], :page(5))
+  builder.add(["orbitals", "4f"], :page(5))
+  builder.add(["plot", "x t"], :page(5))
+  builder.add(["shaft", "fit"], :page(5))
+  builder.add(["sources", "45nn3–5"], :page(5))
+  builder.add(["truck", "4 t"], :page(5))
+  expect lines(builder.build(word_by_word)) == [
+    "chromosomes: 2n, 5",
+    "draft, 4F, 5",
+    "orbitals: 4f, 5",
+    "plot: x t, 5",
+    "shaft, fit, 5",
+    "sources: 45nn3–5, 5",
+    "truck, 4 t, 5",
+  ]
+}
+
 test "a direction mark or a no-break hyphen doesn't let a folded number read as pages" {
   var builder = Builder()
   builder.add(["Apollo", "11\u{200e}"], :page(42))

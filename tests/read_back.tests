@@ -79,7 +79,8 @@ fn has_colon(subheading: Str) -> Bool {
 }
 
 test "subheadings that print alike are folded alike" {
-  plain = each("11", "xii", "1,200-1,500", "4, origin", "4 July", "2,4-D")
+  plain =
+    each("11", "xii", "1,200-1,500", "4, origin", "4 July", "2,4-D", "ix-x t", "45nn3-5", "4 t")
   for hyphen in ["\u{2010}", "\u{2011}", "\u{2012}"] {
     expect has_colon(plain.replace("-", hyphen)) == has_colon(plain)
   }
