@@ -119,7 +119,10 @@ const roman_numerals: Set<Text> = Set.of(List.filled_by(last_front_page, at => r
 // with or without marks.
 pub fn looks_like_pages(text: Str) -> Bool {
   visible = unicode.split_where(text, c => unicode.is_default_ignorable(c)).join("")
-  item = visible.trim_start().cut_text(", ").0.trim_chars("*")
+  (start, rest) = visible.trim_start().cut_text(", ")
+
+  // An invisible character may have kept a space at the end from being trimmed.
+  item = (if rest is none { start.trim_end() } else { start }).trim_chars("*")
 
   // Joined notes have a dash of their own, so "45nn3–5" comes in two pieces.
   var needs_last_note = false

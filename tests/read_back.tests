@@ -88,6 +88,8 @@ test "subheadings that print alike are folded alike" {
   for code in 0..0x10000 {
     if Char.of(u32(code)) is some(c) and unicode.is_default_ignorable(c) {
       expect has_colon("{c} {plain}") == has_colon(plain)
+      expect has_colon("{plain} {c}") == has_colon(plain)
+      expect has_colon(plain.replace(" ", " {c} ")) == has_colon(plain)
       for at in 0..=plain.size {
         expect has_colon("{plain[..at]}{c}{plain[at..]}") == has_colon(plain)
       }
