@@ -2,12 +2,15 @@
 // each letter stands for the heading of one level.
 
 import bookindex {
-  Builder, Locator, Pointer, Shortening, SortKey, Style, letter_by_letter, word_by_word,
+  Builder, Locator, Page, Pointer, Shortening, SortKey, Style, letter_by_letter, word_by_word,
 }
 import html
 import random
 
-data Occurrence { term: Text, is_front: Bool, first: Int, last: Int, is_main: Bool }
+type Place = in_text | in_figure | in_table | in_note(Int?)
+
+// A note is on its first page.
+data Occurrence { term: Text, place: Place, is_front: Bool, first: Int, last: Int, is_main: Bool }
 
 data Book {
   occurrences: List<Occurrence> = [],
@@ -34,16 +37,20 @@ fn Order.place(self, heading: Str) -> SortKey {
 const page_count = 8
 const numerals: List<Text> = ["i", "ii", "iii", "iv", "v", "vi", "vii", "viii"]
 
+// Notes often meet too. These would be shortened if they were pages, or missorted as text.
+const note_numbers = [9, 10, 11, 12]
+
 // The conventions differ just after each of these.
 const first_pages = [1, 6, 16, 96, 100, 106, 116, 321, 996, 1096, 12_996]
 
 const all_spellings: List<Text> = [
   "a", "b", "Acme Inc.", "etc.", "New", "new", "New York", "Newark", "New, Arthur", "éclair", "M3",
   "M12", "3D", "<&>", "11", "1,200", "950–1,200", "2,4-D", "Help!", "“‘Why?’”", "“Ode”", "(adj.)",
+  "4f", "4 t", "xii nn3–5",
 ]
 
 // Those that a reader could take for pages.
-const page_like: List<Text> = ["11", "1,200", "950–1,200"]
+const page_like: List<Text> = ["11", "1,200", "950–1,200", "4f", "xii nn3–5"]
 
 // Those that end a sentence.
 const sentences: List<Text> = ["Acme Inc.", "etc.", "Help!", "“‘Why?’”"]
@@ -67,6 +74,16 @@ fn random_style(edit rng: random.Rng) -> Style {
   }
 }
 
+fn random_places(edit rng: random.Rng) -> List<Place> {
+  match rng.below(7) {
+    0 => [:in_figure]
+    1 => [:in_table]
+    2 => [:in_note(none)]
+    3 => List.filled_by(1 + rng.below(4), _ => :in_note(note_numbers[rng.below(note_numbers.size)]))
+    else => [:in_text]
+  }
+}
+
 fn random_book(edit rng: random.Rng) -> Book {
   var spellings = copy all_spellings
   rng.shuffle(edit spellings)
@@ -77,17 +94,22 @@ fn random_book(edit rng: random.Rng) -> Book {
     style: random_style(edit rng),
   }
 
-  for _ in 0..rng.below(12) {
+  for _ in 0..rng.below(if rng.below(2) == 0 { 12 } else { 40 }) {
+    term = random_term(edit rng)
     is_front = rng.below(4) == 0
     skipped = rng.below(page_count)
     first = book.start(is_front) + skipped
-    book.occurrences.push(Occurrence {
-      term: random_term(edit rng),
-      is_front,
-      first,
-      last: first + rng.below(page_count - skipped),
-      is_main: rng.below(3) == 0,
-    })
+    for place in random_places(edit rng) {
+      last = if place is :in_note(_) { first } else { first + rng.below(page_count - skipped) }
+      book.occurrences.push(Occurrence {
+        term,
+        place,
+        is_front,
+        first,
+        last,
+        is_main: rng.below(3) == 0,
+      })
+    }
   }
 
   // Most targets are chosen from the terms that exist, or few books would get past that check.
@@ -189,28 +211,41 @@ fn shortened(first: Int, last: Int, shortening: Shortening) -> Text {
   if last < 10.pow(digits) { "{last}" } else { (last % 10.pow(digits)).zero_pad(digits) }
 }
 
+// Returns the stars for a place on one page, or none if the term isn't there.
+fn stars(own: [Occurrence], place: Place, page: Int) -> Text? {
+  here = own.filter(each => each.place == place and each.first <= page <= each.last)
+  if here.is_empty() { none } else if here.any(each => each.is_main) { "*" } else { "" }
+}
+
+// Goes through the book a page at a time, and lists whatever starts on each.
 fn Book.pages(self, term: Str) -> Text {
   var printed = ""
   for is_front in [true, false] {
     own = @occurrences.filter(each => each.term == term and each.is_front == is_front)
-    pages = List.filled_by(page_count, at => {
-      page = @start(is_front) + at
-      here = own.filter(each => each.first <= page <= each.last)
-      mark = if here.is_empty() {
-        "absent"
-      } else if here.any(each => each.is_main) {
-        "*"
-      } else {
-        ""
+    space = if is_front { " " } else { "" }
+    for page in @start(is_front)..@start(is_front) + page_count {
+      for (place, mark) in [
+        (Place.in_text, Text("")),
+        (:in_figure, "{space}f"),
+        (:in_table, "{space}t"),
+      ] {
+        star = stars(own, place, page) else continue
+        if stars(own, place, page - 1) == star { continue }
+        var last = page
+        while stars(own, place, last + 1) == star { last += 1 }
+        printed.add(", {star}{@label(page, last, is_front)}{mark}{star}")
       }
 
-      (mark, page)
-    })
-
-    for run in pages.chunks_by(page => page.0) {
-      (mark, first) = run[0]
-      label = @label(first, run[run.size - 1].1, is_front)
-      if mark != "absent" { printed.add(", {mark}{label}{mark}") }
+      start = "{@label(page, page, is_front)}{space}"
+      if stars(own, :in_note(none), page) is some(star) { printed.add(", {star}{start}n{star}") }
+      for number in note_numbers {
+        star = stars(own, :in_note(number), page) else continue
+        if stars(own, :in_note(number - 1), page) == star { continue }
+        var last = number
+        while stars(own, :in_note(last + 1), page) == star { last += 1 }
+        mark = if last == number { "n{number}" } else { "nn{number}–{last}" }
+        printed.add(", {star}{start}{mark}{star}")
+      }
     }
   }
 
@@ -272,10 +307,14 @@ fn Book.builder(self) -> Builder {
       :span(each.first, each.last)
     }
 
-    if each.is_main {
-      builder.add_main(@headings(each.term), locator)
-    } else {
-      builder.add(@headings(each.term), locator)
+    page: Page = if each.is_front { :front_page(each.first) } else { :page(each.first) }
+    term = @headings(each.term)
+    match each.place {
+      :in_text if each.is_main => builder.add_main(term, locator)
+      :in_text => builder.add(term, locator)
+      :in_figure => builder.add_figure(term, locator, each.is_main)
+      :in_table => builder.add_table(term, locator, each.is_main)
+      :in_note(number) => builder.add_note(term, page, number, each.is_main)
     }
   }
 
