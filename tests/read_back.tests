@@ -1,15 +1,24 @@
 // Reads a printed line as a reader would, knowing nothing of how it was put together.
 
-import bookindex { Builder, Locator, Shortening, Style, word_by_word }
+import bookindex { Builder, Locator, Page, Shortening, Style, word_by_word }
 import unicode
 
 type FirstPage = Int where 1 <= it <= 3900
 type Length = Int where 0 <= it <= 99
+type FirstNote = Int where 1 <= it <= 200
 
-data Pages { is_front: Bool, first: FirstPage, length: Length, is_main: Bool }
+type Place = in_text | in_figure | in_table | in_note | in_notes(FirstNote)
 
-// The line of an index that has just this term.
-fn line_of(term: [Str], pages: Pages, shortening: Shortening) -> Text {
+// Notes are on the first page, and there `length` counts those after the first.
+data Pages {
+  is_front: Bool,
+  first: FirstPage,
+  length: Length,
+  is_main: Bool,
+  place: Place = :in_text,
+}
+
+fn record(edit builder: Builder, term: [Str], pages: Pages) {
   last = pages.first + pages.length
   locator: Locator = if pages.is_front {
     :front_span(pages.first, last)
@@ -17,21 +26,82 @@ fn line_of(term: [Str], pages: Pages, shortening: Shortening) -> Text {
     :span(pages.first, last)
   }
 
+  page: Page = if pages.is_front { :front_page(pages.first) } else { :page(pages.first) }
+  match pages.place {
+    :in_text if pages.is_main => builder.add_main(term, locator)
+    :in_text => builder.add(term, locator)
+    :in_figure => builder.add_figure(term, locator, pages.is_main)
+    :in_table => builder.add_table(term, locator, pages.is_main)
+    :in_note => builder.add_note(term, page, is_main: pages.is_main)
+    :in_notes(first) => {
+      for number in first..=first + pages.length {
+        builder.add_note(term, page, number, pages.is_main)
+      }
+    }
+  }
+}
+
+// The line of an index that has just this term.
+fn line_of(term: [Str], pages: Pages, shortening: Shortening) -> Text {
   var builder = Builder()
-  if pages.is_main { builder.add_main(term, locator) } else { builder.add(term, locator) }
+  record(edit builder, term, pages)
   builder.build(word_by_word).text(Style { shortening }).lines()[1]
 }
 
-// Whatever follows a comma, and is a number or a range of them, is taken for pages.
+// Whatever follows a comma, and is a page or a range of them, with any marks, is taken for pages.
 fn pages_read(line: Str) -> List<Str> {
-  line.split_text(", ").list()[1..].filter(item => {
-    item.trim_chars("*").replace("–", "-").split('-').all(end => is_number(end))
+  line.split_text(", ").list()[1..].filter(item => is_range(item.trim_chars("*").replace("–", "-")))
+}
+
+fn from_to(first: Int, last: Int) -> List<Int> {
+  List.filled_by(last + 1 - first, at => first + at)
+}
+
+fn is_range(text: Str) -> Bool {
+  is_page(text) or from_to(0, text.size - 1).any(at => {
+    text[at] == '-' and is_page(text[..at]) and is_range(text[at + 1..])
   })
 }
 
+fn is_page(text: Str) -> Bool {
+  (numeral, spaced) = text.cut(' ')
+  if is_numeral(numeral) {
+    return if spaced is some(mark) { is_mark(mark) } else { true }
+  }
+
+  at = text.skip(0, ascii_set("0123456789,"))
+  is_number(text[..at]) and (at == text.size or is_mark(text[at..]))
+}
+
+// Only the standard forms are pages, so "xxxx" and "civil" aren't.
+fn is_numeral(word: Str) -> Bool {
+  places: List<Str> = [
+    "mmm mm m",
+    "cm dccc dcc dc d cd ccc cc c",
+    "xc lxxx lxx lx l xl xxx xx x",
+    "ix viii vii vi v iv iii ii i",
+  ]
+  var rest = word
+  for digits in places {
+    if digits.words().first_where(digit => rest.starts_with(digit)) is some(found) {
+      rest = rest[found.size..]
+    }
+  }
+
+  word != "" and rest == ""
+}
+
+fn is_mark(text: Str) -> Bool {
+  if text.strip_prefix("nn") is some(numbers) {
+    (first, rest) = numbers.cut('-')
+    return is_number(first) and rest is some(last) and is_number(last)
+  }
+
+  text is "f" | "t" | "n" or (text.starts_with("n") and is_number(text[1..]))
+}
+
 fn is_number(word: Str) -> Bool {
-  is_arabic = word.replace(",", "").to_u64() is not none and word.trim_chars(",") == word
-  is_arabic or (word != "" and word.bytes.all(c => "ivxlcdm".has(c)))
+  word.replace(",", "").to_u64() is not none and word.trim_chars(",") == word
 }
 
 test "a line shows its own pages and no others, even if a subheading looks like pages" (
@@ -66,7 +136,12 @@ fn strings_of(pieces: [Str], most: Size) -> List<Text> {
 
 test "a fold has a colon exactly if a comma would make its subheading read as pages" {
   pages = Pages { is_front: false, first: 7, length: 0, is_main: false }
-  for subheading in strings_of(["1", "200", ",", "–", "-", "D"], 5) {
+  plain = strings_of(["1", "200", ",", "–", "-", "D"], 5)
+  marked = strings_of(["4", "x", "f", "t", "n", "n3", "–", "–x ", "4 ", "F"], 4)
+    + strings_of(["4", "n", "nn3", "-5", "f", "x n"], 5)
+
+  // One that ends with a space is trimmed into another of them.
+  for subheading in (plain + marked).filter(each => not each.ends_with(" ")) {
     with_comma = "war, {subheading}, 7"
     expect line_of(["war", subheading], pages, :full)
       == if pages_read(with_comma) == ["7"] { with_comma } else { "war: {subheading}, 7" }
@@ -94,5 +169,79 @@ test "subheadings that print alike are folded alike" {
         expect has_colon("{plain[..at]}{c}{plain[at..]}") == has_colon(plain)
       }
     }
+  }
+}
+
+// Names one text page, figure, table or note, in words that the index doesn't use.
+fn spot(is_front: Bool, page: Int, what: Str) -> Text {
+  "{what} on {if is_front { "front" } else { "main" }} page {page}"
+}
+
+fn spots_given(pages: Pages) -> List<Text> {
+  over = from_to(pages.first, pages.first + pages.length)
+  match pages.place {
+    :in_text => over.map(page => spot(pages.is_front, page, "text"))
+    :in_figure => over.map(page => spot(pages.is_front, page, "figure"))
+    :in_table => over.map(page => spot(pages.is_front, page, "table"))
+    :in_note => [spot(pages.is_front, pages.first, "note")]
+    :in_notes(first) => {
+      List.filled_by(pages.length + 1, at => spot(pages.is_front, pages.first, "note {first + at}"))
+    }
+  }
+}
+
+fn value(number: Str) -> Int {
+  if number.to_int() is some(arabic) { return arabic }
+  values = number.bytes.map(c => [1, 5, 10, 50, 100, 500, 1000]["ivxlcdm".find(c) else 7])
+  from_to(0, values.size - 1).sum(at => {
+    if values.get(at + 1) is some(next) and next > values[at] { -values[at] } else { values[at] }
+  })
+}
+
+fn spots_read(locator: Str) -> List<Text> {
+  is_front = not locator[0].is_digit()
+  at = locator.find_in(ascii_set(" ftn")) else locator.size
+  (start, rest) = locator[..at].cut_text("–")
+  end = rest else start
+  first = value(start)
+  last = if is_front { value(end) } else { value(start[..max(start.size - end.size, 0)] + end) }
+  mark = locator[at..].trim_start()
+  whats: List<Text> = match mark {
+    "" => ["text"]
+    "f" => ["figure"]
+    "t" => ["table"]
+    "n" => ["note"]
+    else => {
+      numbers = mark.trim_chars("n").split_text("–").map(number => value(number))
+      from_to(numbers[0], numbers[numbers.size - 1]).map(number => "note {number}")
+    }
+  }
+
+  from_to(first, last).flat_map(page => whats.map(what => spot(is_front, page, what)))
+}
+
+test "a line gives each recorded page, figure, table and note once, as main if it ever was" (
+  drawn: List<Pages>,
+  shortening: Shortening,
+) {
+  // Each is also tried in a crowd around page 100, where most of them meet.
+  crowded =
+    drawn.map(pages => Pages { ..pages, first: 97 + pages.first % 6, length: pages.length % 4 })
+  for all in [drawn, crowded] {
+    var builder = Builder(), given = Map<Text, Bool>(), found = Map<Text, Bool>()
+    for pages in all {
+      record(edit builder, ["war"], pages)
+      for name in spots_given(pages) { given[name] = pages.is_main or given.get(name) == true }
+    }
+
+    line = builder.build(word_by_word).text(Style { shortening }).trim_end()
+    for item in line.split_text(", ").list()[1..] {
+      for name in spots_read(item.trim_chars("*")) {
+        expect not found.has(name)
+        found[name] = item.starts_with("*") and item.ends_with("*")
+      }
+    }
+
+    expect found == given
   }
 }
