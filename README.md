@@ -14,7 +14,10 @@ fn main() {
   builder.add(["bread"], :page(12))
   builder.add_main(["bread"], :span(121, 128))
   builder.add(["bread", "rye"], :span(101, 108))
+  builder.add_table(["bread", "rye"], :span(103, 104))
+  builder.add_figure(["bread", "rye"], :page(110), is_main: true)
   builder.add(["butter", "clarifying"], :page(40))
+  builder.add_note(["butter", "clarifying"], :page(41), 3)
   builder.refer(["loaves"], ["bread"])
   builder.refer(["cobs"], ["loaves"])
 
@@ -25,8 +28,8 @@ fn main() {
 ```
 B
 bread, ix–x, 11–12, *121–28*
-  rye, 101–8
-butter, clarifying, 40
+  rye, 101–8, 103–4t, *110f*
+butter, clarifying, 40, 41n3
 
 C
 cobs. See bread
@@ -41,15 +44,18 @@ A term is a heading, followed by a subheading for each level of subentry.
 
 | Call | What it does |
 |-|-|
-| `builder.add(term, locator)` | Records a term at `:page(n)`, `:span(a, b)`, `:front_page(n)` or `:front_span(a, b)`. It fails with a `TermError` or a `PageError`, and then changes nothing. |
+| `builder.add(term, locator)` | Records a term in the text, at `:page(n)`, `:span(a, b)`, `:front_page(n)` or `:front_span(a, b)`. It fails with a `TermError` or a `PageError`, and then changes nothing. |
 | `builder.add_main(term, locator)` | The same, for a main discussion. |
+| `builder.add_figure(term, locator)` | Records a term in a figure. Add `is_main: true` for a main discussion, here and in the next two calls. |
+| `builder.add_table(term, locator)` | Records a term in a table. |
+| `builder.add_note(term, page, number)` | Records a term in a note, on `:page(n)` or `:front_page(n)`. Leave out the number if it has none. A number below 1 fails with a `NoteError`. |
 | `builder.refer(from, to)` | Adds a pointer. It prints as "See", or as "See also" if its entry has pages or subentries. |
 | `builder.build(order)` | Returns the `Index`. It fails with a `PointerError` that lists the pointers whose targets are missing, or else those that only lead round in a circle. |
 | `index.text(style)` | Returns text, with main discussions between asterisks. |
-| `index.html(style)` | Returns `Html`: a `<div class="index">` of sections and nested lists, with main discussions in `<strong>` and cross-references as links. |
-| `index.entries` | Has the entries as data, for a format of your own. |
+| `index.html(style)` | Returns `Html`: a `<div class="index">` of sections and nested lists, with main discussions in `<strong>`, f and t marks in `<i>`, and cross-references as links. |
+| `index.entries` | Has the entries as data, for a format of your own. Each of an entry's `ranges` has a `kind`: `:text`, `:figure`, `:table`, `:unnumbered_note` or `:notes(first, last)`, whose numbers are the same for a single note. |
 
-The style is optional. Its `see` and `see_also` change those words, and `id_prefix` keeps two indexes on one web page apart. Its `shortening` is one of these, and Roman numerals are never shortened.
+The style is optional. Its `see` and `see_also` change those words, and `id_prefix` keeps two indexes on one web page apart. Its `shortening` is one of these, and Roman numerals and note numbers are never shortened.
 
 | `shortening` | | | | |
 |-|-|-|-|-|
@@ -58,6 +64,17 @@ The style is optional. Its `see` and `see_also` change those words, and `id_pref
 | `:two_digits` | 42–45 | 101–08 | 112–15 | 321–28 |
 | `:oxford` | 42–5 | 101–8 | 112–15 | 321–8 |
 | `:minimal` | 42–5 | 101–8 | 112–5 | 321–8 |
+
+## Figures, tables and notes
+| | Main pages | Front matter |
+|-|-|-|
+| Figure | 12f, 12–14f | xi f |
+| Table | 12t, 12–14t | ix–x t |
+| Unnumbered note | 45n | xii n |
+| Numbered note | 45n3 | xii n3 |
+| Joined notes | 45nn3–5 | xii nn3–5 |
+
+Each kind merges only with its own, and notes join only if they're on one page and have consecutive numbers. An entry lists them all together by first page, as in `pump, 12–15, 12–13f, 12t, 14n2, 20f`. They all count as pages for pointers.
 
 ## Sort orders
 `word_by_word` puts "New York" before "Newark", and `letter_by_letter` puts it after. Both ignore case, accents and most punctuation, and put "M3" before "M12" and "950" before "1,200". For another alphabet or rule, pass any function that gives a heading its letter and a key to sort by:
@@ -73,7 +90,7 @@ expect without_article("The Hague") == SortKey { letter: "H", key: "hague" }
 ## Limits
 - A point divides a number, as in a version, so "1.5 mm" sorts before "1.25 mm". Give decimals the same number of places, as in "1.50 mm", or pass your own order.
 - A folded entry may print like another heading: `["bread", "rye"]` and `["bread, rye"]` are two entries that can both say `bread, rye`. Record both the same way if they're one term, and otherwise reword one.
-- A heading that ends with a number prints as you gave it, so "Paris, 1919" on page 4 gives `Paris, 1919, 4`. Write "Paris (1919)".
+- A heading that ends with a number prints as you gave it, so "Paris, 1919" on page 4 gives `Paris, 1919, 4`. The same goes for a mark, as in "orbitals, 4f". Write "Paris (1919)", or make the end a subheading.
 - Spellings that differ by an apostrophe, a hyphen, a ligature or a direction mark are different terms, as "O'Brien" and "O’Brien" are. Choose one spelling, and convert the others before you record them or point to them.
 - A CJK compatibility ideograph, such as U+FA19, prints as its ordinary form, which some fonts draw differently. To keep the variant, write the ordinary one with its variation selector, here U+795E U+FE00.
 

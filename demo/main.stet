@@ -9,9 +9,14 @@ fn baking_index() -> Index {
   builder.add(["bread"], :page(12))
   builder.add_main(["bread"], :span(121, 128))
   builder.add(["bread", "rye"], :span(101, 108))
+  builder.add_table(["bread", "rye"], :span(103, 104))
   builder.add(["bread", "sourdough"], :page(64))
+  builder.add_figure(["bread", "sourdough"], :page(65), is_main: true)
   builder.add(["butter", "clarifying"], :page(40))
+  builder.add_note(["butter", "clarifying"], :page(41), 3)
+  builder.add_note(["butter", "clarifying"], :page(41), 4)
   builder.add_main(["leavening"], :span(30, 35))
+  builder.add_note(["leavening"], :front_page(12))
   builder.refer(["bread"], ["leavening"])
   builder.refer(["loaves"], ["bread"])
 

@@ -12,12 +12,12 @@ test "the demo prints its index" {
     B
     barm. See bread: sourdough
     bread, ix–x, 11–12, *121–28*. See also leavening
-      rye, 101–8
-      sourdough, 64
-    butter, clarifying, 40
+      rye, 101–8, 103–4t
+      sourdough, 64, *65f*
+    butter, clarifying, 40, 41nn3–4
 
     L
-    leavening, *30–35*
+    leavening, xii n, *30–35*
     levain. See bread: sourdough
     loaves. See bread
 
