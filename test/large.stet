@@ -15,6 +15,24 @@ fn many_entries() {
   if index.html().text().count("<li ") != 60_000 { panic("the HTML has the wrong number of items") }
 }
 
+fn many_notes() {
+  var builder = Builder()
+  for count in reverse 1..=100_000 {
+    builder.add_note(["one page"], :page(1), count)
+    builder.add_note(["each page"], :page(count), count)
+    builder.add_note(["each page"], :page(count))
+    builder.add_figure(["each page"], :page(count), is_main: count % 2 == 0)
+    builder.add_table(["each page"], :span(count, Int.max_value()))
+  }
+
+  index = builder.build(word_by_word)
+  if index.entries[0].ranges.size != 300_001 or not index.text().ends_with(", 1nn1–100000\n") {
+    panic("figures, tables or notes were merged wrongly")
+  }
+
+  if index.html().text().count("<i>") != 100_001 { panic("the HTML has the wrong number of marks") }
+}
+
 fn long_chain() {
   var builder = Builder()
   for step in 0..50_000 { builder.refer(["step {step}"], ["step {step + 1}"]) }
@@ -46,6 +64,7 @@ fn long_headings() {
 
 fn main() {
   many_entries()
+  many_notes()
   long_chain()
   deep_term()
   long_headings()
