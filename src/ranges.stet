@@ -1,5 +1,7 @@
 // Ranges of pages, and how those that were recorded for a term are merged.
 
+part proofs/ranges
+
 import ./runs { Run }
 
 // Front matter is numbered in Roman numerals, and the main pages start again from 1.
@@ -109,11 +111,25 @@ pub fn merge(recorded: [Range]) -> List<Range> {
   others = recorded.filter(range => range.kind != :text)
   if others.is_empty() { return merged }
 
-  for _, group in others.group_by(range => range.series()) {
+  groups = others.group_by(range => range.series())
+  prove every series, group in groups { is_series_of(group, recorded, series) and series.1 != 0 }
+
+  for _, group in groups {
+    invariant are_all_apart(merged) and every range in merged { not _rest.has(range.series()) }
+    invariant every spot: Spot {
+      lists(merged, spot) == (lists(recorded, spot) and not _rest.has(series_of(spot)))
+    }
+
+    invariant every spot: Spot {
+      marks(merged, spot) == (marks(recorded, spot) and not _rest.has(series_of(spot)))
+    }
+
     merged.append(merge_series(group, group[0]))
   }
 
+  spec unsorted = merged
   merged.sort_by(range => range.position())
+  proof sorted_is_merged(merged, unsorted)
   merged
 }
 
@@ -121,13 +137,28 @@ fn first_page(part: Part) -> Range { Range { part, first: 1, last: 1, is_main: f
 
 // Merges the ranges that are in the same series as the sample.
 fn merge_series(ranges: [Range], sample: Range) -> List<Range> {
+  claim is_series_of(result, ranges, sample.series()) and is_merged(result)
+
   given =
     ranges.filter_map(range => if range.series() == sample.series() { range.run() } else { none })
-  runs.merge(given).map(run => sample.over(run))
+  prove are_runs_of(given, ranges, sample.series())
+  proof runs_stand_for_ranges(given, ranges, sample.series())
+  joined = runs.merge(given)
+  prove every run in joined { can_have(sample, run.first) and can_have(sample, run.last) } by {
+    prove runs.lists(joined, run.first) and runs.lists(joined, run.last)
+  }
+
+  merged = joined.map(run => sample.over(run))
+  prove are_runs_of(joined, merged, sample.series())
+  proof runs_stand_for_ranges(joined, merged, sample.series())
+  merged
 }
 
-// Ranges only merge with others in the same series. Notes start a new one on each page.
-fn Range.series(self) -> (Part, Int, Int) {
+// Ranges only merge with others in the same series, which is a part, a kind's rank and, for notes,
+// a page.
+type Series = (Part, Int, Int)
+
+fn Range.series(self) -> Series {
   (@part, @kind.rank(), if @kind is :unnumbered_note | :notes(_, _) { @first } else { 0 })
 }
 
@@ -139,6 +170,10 @@ fn Range.run(self) -> Run {
 
 // Returns the range in the same series that has this run.
 fn Range.over(self, run: Run) -> Range {
+  proved require can_have(self, run.first) and can_have(self, run.last)
+
+  claim result.series() == @series() and result.run() == run
+
   if @kind is :notes(_, _) {
     return Range { ..self, kind: :notes(run.first, run.last), is_main: run.is_main }
   }

@@ -91,19 +91,9 @@ pub proof fn same_terms_have_pages(term: [Text], entries: [Entry], recorded: Rec
   } by {
     spec given = outline.ranges_of(recorded, entry.term)
     if entry.ranges.first() is some(range) {
-      prove ranges.lists(entry.ranges, ranges.Spot {
-        part: range.part,
-        page: range.first,
-        kind: range.kind,
-      })
+      prove ranges.lists(entry.ranges, ranges.first_spot(range))
     }
 
-    if given.first() is some(range) {
-      prove ranges.lists(given, ranges.Spot {
-        part: range.part,
-        page: range.first,
-        kind: range.kind,
-      })
-    }
+    if given.first() is some(range) { prove ranges.lists(given, ranges.first_spot(range)) }
   }
 }
