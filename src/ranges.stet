@@ -127,9 +127,7 @@ pub fn merge(recorded: [Range]) -> List<Range> {
     merged.append(merge_series(group, group[0]))
   }
 
-  spec unsorted = merged
   merged.sort_by(range => range.position())
-  proof sorted_is_merged(merged, unsorted)
   merged
 }
 
@@ -141,7 +139,6 @@ fn merge_series(ranges: [Range], sample: Range) -> List<Range> {
 
   given =
     ranges.filter_map(range => if range.series() == sample.series() { range.run() } else { none })
-  prove are_runs_of(given, ranges, sample.series())
   proof runs_stand_for_ranges(given, ranges, sample.series())
   joined = runs.merge(given)
   prove every run in joined { can_have(sample, run.first) and can_have(sample, run.last) } by {

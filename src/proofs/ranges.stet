@@ -67,36 +67,10 @@ proof fn runs_stand_for_ranges(given: [Run], ranges: [Range], series: Series) {
   claim every spot: Spot {
     (series_of(spot) == series and lists(ranges, spot))
       == (series_of(spot) == series and is_single(spot) and runs.lists(given, number_of(spot)))
-  } by {
-    prove every range in ranges {
-      covers(range, spot)
-        == (is_single(spot)
-          and series_of(spot) == range.series()
-          and range.run().first <= number_of(spot) <= range.run().last)
-    }
   }
 
   claim every spot: Spot {
     (series_of(spot) == series and marks(ranges, spot))
       == (series_of(spot) == series and is_single(spot) and runs.marks(given, number_of(spot)))
-  } by {
-    prove every range in ranges {
-      covers(range, spot)
-        == (is_single(spot)
-          and series_of(spot) == range.series()
-          and range.run().first <= number_of(spot) <= range.run().last)
-    }
   }
-}
-
-proof fn sorted_is_merged(sorted: [Range], before: [Range]) {
-  require is_permutation(sorted, before), are_all_apart(before)
-  require every j in 0..sorted.size {
-    every i in 0..j { sorted[i].position() <= sorted[j].position() }
-  }
-
-  claim is_merged(sorted) and same_pages(sorted, before)
-
-  permutation_all_pairs(sorted, before, (a, b) => are_apart(a, b))
-  prove are_all_apart(sorted)
 }
