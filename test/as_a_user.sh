@@ -26,6 +26,9 @@ import books/bookindex { Builder, SortKey, word_by_word }
 fn main() {
   var builder = Builder()
   builder.add(["bread"], :page(1))
+  builder.add_figure(["bread"], :span(1, 2), is_main: true)
+  builder.add_table(["bread"], :front_page(1))
+  builder.add_note(["bread"], :page(1), 3)
   builder.refer(["loaves"], ["bread"])
   Console.print(builder.build(word_by_word).text())
 
