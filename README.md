@@ -95,14 +95,14 @@ expect without_article("The Hague") == SortKey { letter: "H", key: "hague" }
 - A CJK compatibility ideograph, such as U+FA19, prints as its ordinary form, which some fonts draw differently. To keep the variant, write the ordinary one with its variation selector, here U+795E U+FE00.
 
 ## What's proved
-`add`, `add_main` and `refer` accept a call exactly if its pages and terms are valid, and then record just what they were given, with each term's spelling tidied. Pages are valid if they start at 1 or later and don't run backwards, and front matter ends by 3999. A term is valid if it has a heading, and none of its headings is blank or has a control character once it's tidied. A call that's refused changes nothing.
+`add`, `add_main`, `add_figure`, `add_table`, `add_note` and `refer` accept a call exactly if its pages, terms and note number are valid, and then record just what they were given, with each term's spelling tidied. Pages are valid if they start at 1 or later and don't run backwards, and front matter ends by 3999. A note number is valid if it's 1 or more. A term is valid if it has a heading, and none of its headings is blank or has a control character once it's tidied. A call that's refused changes nothing.
 
 `build` succeeds exactly if every pointer leads to pages at an entry other than its own. So it refuses a pointer to a term that isn't in the index, and one into a group of terms that have no pages and only point to one another. src/reading.stet defines where a pointer leads.
 
 These hold for `index.entries`:
 - There's one entry for each recorded term, one for each heading that has several subentries, and no other. Each is nested under the nearest entry that its term begins with, and its heading is the rest of its term, which is how a lone subentry is folded.
-- An entry's ranges expand to exactly the pages that were recorded for it, and exactly the main discussions are marked.
-- Its ranges are in the book's order, with no page twice and no two that could be joined. Each lies wholly in the front matter or wholly in the main pages.
+- An entry's ranges expand to exactly the text pages, figures, tables and notes that were recorded for it, each as its own kind, and exactly the main discussions are marked.
+- Its ranges go front matter first, then by first page, and then text, figure, table, unnumbered note and notes by number. Nothing is listed twice, and no two could be joined. Each lies wholly in the front matter or wholly in the main pages, and one of notes is on a single page.
 - Its cross-references are exactly the other entries at which its own pointers first come to pages, once each and in the index's order. So each leads to an entry with pages, its own or its subentries', and an entry has some exactly if it was given a pointer.
 - Each entry is under the letter that your order gives its first heading. A letter's entries are together, sorted level by level by key and then by spelling, and the letters go by their first entries.
 
@@ -110,10 +110,11 @@ What's said of `build` and its entries is proved for any sort order that has no 
 
 ## What's only tested
 - Tidying a term's spelling, which decides whether two spellings are one term, and that it doesn't change what a heading shows. That's tried on every character, by Unicode's rule for which spellings look the same.
-- Telling which folded subheadings could be taken for pages, and so get a colon, as in `Apollo: 11, 42`.
+- Telling which folded subheadings could be taken for pages, figures, tables or notes, and so get a colon, as in `Apollo: 11, 42` and `orbitals: 4f, 5`.
 - The keys and letters that the two built-in orders give, including that numbers go by their values with or without thousands commas.
 - Which error a refusal gives, and which pointers it lists.
+- Printing the marks, the note numbers, and the asterisks or bold type. So the entries are proved to have just what was recorded, but that a printed line reads back as that is tested.
 - Each convention's choice of digits, and Roman numerals.
 - Laying the entries out as text and HTML, including the stop before "See", the names in cross-references and where links lead.
 
-tests/model.tests compares whole indexes with a plain indexer's, in several orders and styles, and follows each link in their HTML. tests/read_back.tests reads the pages back from printed lines, and tests/lines.tests reads back the headings and the stops. test/large.stet indexes 500,000 occurrences in under a second. test/as_a_user.sh adds the package to a new program, checks that it isn't warned of guards or loops, and releases that program.
+tests/model.tests compares whole indexes with a plain indexer's, in several orders and styles, and follows each link in their HTML. tests/read_back.tests reads the pages, figures, tables and notes back from printed lines, and tests/lines.tests reads back the headings and the stops. test/large.stet indexes 500,000 occurrences in the text, and as many in figures, tables and notes, in about a second. test/as_a_user.sh adds the package to a new program, checks that it isn't warned of guards or loops, and releases that program.
