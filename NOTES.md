@@ -1,7 +1,7 @@
 # Notes
 
 ## Open questions
-None.
+- May figures and tables share a mark, or use the notes' n? The ticket on marks allows any letters, but `12n` or a shared `12t` wouldn't say which kind was recorded, against rule 1. So those are refused, and so is a letter that's invisible.
 
 ## Rules that must always hold
 1. Reading an entry's printed locators gives exactly the text pages, figures, tables and notes that I recorded for it. None is lost, added or turned into another kind, and no term that I recorded goes missing.
@@ -14,9 +14,11 @@ None.
 8. No term is listed twice, and every entry is a term that I recorded or a heading of one.
 9. An entry's cross-references are exactly where its own pointers lead, and in HTML each links to the entry that it names.
 10. A valid term, page, note or pointer is never refused.
-11. Folding never makes a subheading read as a page, a figure, a table or a note.
+11. Folding never makes a subheading read as a page, a figure, a table or a note, whichever marks I chose.
 12. In the built-in orders, a number sorts by its value whether or not it has thousands commas.
 13. Apart from its spacing, a heading looks in print as it did when I gave it. The one exception is a CJK compatibility ideograph, which prints as its ordinary form.
+14. Text and HTML have the same wording in every style.
+15. A style that chooses no marks prints exactly what it did before marks could be chosen.
 
 ## Other rules
 - Pages start at 1, and front matter ends by 3999, the last standard Roman numeral. A span that runs backwards is refused.
@@ -28,7 +30,10 @@ None.
 - Figures merge with figures, and tables with tables, just as text pages do.
 - Notes on one page with consecutive numbers join, even two, unless only one of them is main. Notes never join across pages, and an unnumbered note joins nothing.
 - A mark comes once, after the page or range, and after a space if that's in Roman numerals: `12–14f`, `ix–x t`, `45n`, `xii n3`, `45nn3–5`. Note numbers are never shortened.
-- A main discussion's asterisks or bold type enclose its mark. In HTML, f and t are in `<i>`, and notes are upright.
+- A main discussion's asterisks or bold type enclose its mark. In HTML, a figure's or a table's mark is in `<i>`, and notes are upright.
+- A style may choose the mark for figures, for tables or for both, and one that isn't chosen stays f or t. A mark prints just as it was given. Merging, shortening and the order of a list don't depend on it.
+- A mark is letters of any script and case, with any accents or vowel signs after them. One that's empty or has anything else is refused, with an error that names it. That includes an enclosing sign, and any invisible character, such as a joiner, a variation selector or a Hangul filler.
+- The mark n is refused, and so is one mark for both figures and tables, even if one of the two wasn't chosen. Marks that only differ in how their accents are composed are the same. Case tells marks apart, f and t may be swapped, and nn is allowed, since a note never prints as a bare `45nn`.
 - An entry has one list: front matter first, and then by first page. Where those tie, the order is text, figure, table, unnumbered note, and then notes by number.
 - A figure, a table or a note counts as pages wherever a rule asks whether an entry has pages.
 - Headings are trimmed, each run of whitespace becomes one space, and accents are composed. Soft hyphens, zero-width spaces, word joiners and byte order marks are dropped. Headings that differ in case are different entries.
@@ -43,6 +48,7 @@ None.
 - In those orders, a point divides a number, since nothing tells a decimal from a version.
 - Folding works at every level, and joins headings with commas. If a folded subheading could be taken for pages, as `11`, `1914–18` or `x` could, it joins them with colons: `Apollo: 11, 42`. Digits with any commas between them count, alone or at either end of a range, but `1,200 rpm` and `2,4-D` don't. Invisible characters and the kind of hyphen make no difference to that.
 - A page with a mark, spaced as it would be printed, could be taken for pages too, alone or at either end of a range, even in an index with no marks. So `2n`, `4f–6`, `x t` and `45nn3–5` fold with colons, but `fit`, `4 t`, `4F`, `4ff` and `45nn3` don't. A note's number may have commas there, as a page's may.
+- The marks that a style chooses count for that too, in that style alone, however their accents are composed. So `4fig` folds with a colon where "fig" is a mark, in cross-references as well. `4f` and `4t` do in every style.
 - A lone subentry doesn't fold into a heading that has pages or pointers of its own.
 - A folded entry may print like another heading.
 - A chain of pointers ends at the first entry with pages, its own or its subentries'. An entry with none passes the reader on through its own pointers and its subentries'.
