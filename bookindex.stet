@@ -12,6 +12,7 @@ part proofs/bookindex
 import markup
 import ./src/chains
 import ./src/locators
+import ./src/marks
 import ./src/numbering
 import ./src/ordering
 import ./src/outline
@@ -31,6 +32,8 @@ pub type Pointer = pointers.Pointer
 pub type PointerError = pointers.PointerError
 pub type Entry = outline.Entry
 pub type Style = printing.Style
+pub type Marks = marks.Marks
+pub type MarkError = marks.MarkError
 pub type Part = ranges.Part
 pub type PageNumber = ranges.PageNumber
 pub type NoteNumber = ranges.NoteNumber

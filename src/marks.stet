@@ -1,0 +1,51 @@
+// The letters that follow a page to say that a term is in a figure or a table.
+
+import unicode
+
+pub type MarkError = not_letters(Text) | used_for_notes(Text) | used_for_both(Text)
+
+MarkError is Shown {
+  fn text(self) -> LogLine {
+    match self {
+      :not_letters(mark) => "the mark {mark} must be one or more letters"
+      :used_for_notes(mark) => "the mark {mark} is kept for notes"
+      :used_for_both(mark) => "the mark {mark} can't be for both figures and tables"
+    }
+  }
+}
+
+pub type Marks { pub readonly figures: Text, pub readonly tables: Text }
+
+Marks is Equal
+
+pub const usual_marks = Marks { figures: "f", tables: "t" }
+
+// Chooses either mark or both, as in `Marks(figures: "fig", tables: "tab")`. They're checked as a
+// pair, so that a style can't fail when it's printed.
+pub fn Marks.new(figures: Str = "f", tables: Str = "t") -> Marks fails MarkError {
+  check_mark(figures)
+  check_mark(tables)
+
+  // A reader couldn't tell a figure from a table.
+  if unicode.nfc(figures) == unicode.nfc(tables) { fail :used_for_both(figures) }
+  Marks { figures, tables }
+}
+
+fn check_mark(mark: Str) fails MarkError {
+  if not is_letters(mark) { fail :not_letters(mark) }
+
+  // "12n" is a note. A note never prints as "12nn", so that's free.
+  if mark == "n" { fail :used_for_notes(mark) }
+}
+
+fn is_letters(mark: Str) -> Bool {
+  chars = mark.char_list()
+  chars.first() is some(first) and unicode.is_letter(first) and chars.all(c => is_visible_part(c))
+}
+
+// A letter, an accent or a vowel sign. Unicode counts a few invisible characters among those, but
+// they'd let a figure print like a page of text or like a table.
+fn is_visible_part(c: Char) -> Bool {
+  (unicode.is_letter(c) or unicode.category(c) is :nonspacing_mark | :spacing_mark)
+    and not unicode.is_default_ignorable(c)
+}
