@@ -18,6 +18,20 @@ pub type Marks { pub readonly figures: Text, pub readonly tables: Text }
 
 Marks is Equal
 
+// Lets a caller keep a style in a file, as JSON for instance. The marks are checked as they're
+// read.
+pub Marks is StandIn {
+  fn stand_in(self) -> Chosen { Chosen { figures: @figures, tables: @tables } }
+
+  rejection = "must be two different marks, each made of letters, and neither of them n"
+
+  fn from_stand_in(take chosen: Chosen) -> Marks? {
+    Marks(chosen.figures, chosen.tables) catch _ { return none }
+  }
+}
+
+pub data Chosen { figures: Text = "f", tables: Text = "t" }
+
 pub const usual_marks = Marks { figures: "f", tables: "t" }
 
 // Chooses either mark or both, as in `Marks(figures: "fig", tables: "tab")`. They're checked as a

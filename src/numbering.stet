@@ -1,6 +1,7 @@
 // How a range's page numbers are written.
 
 import unicode
+import ./marks { Marks }
 import ./ranges { Kind, Range, last_front_page }
 
 // A convention for how much of a range's second number is written.
@@ -28,11 +29,11 @@ pub fn label(range: Range, shortening: Shortening) -> Text {
 }
 
 // Returns what follows the pages, to say where on them the term is.
-pub fn mark(kind: Kind) -> Text {
+pub fn mark(kind: Kind, marks: Marks) -> Text {
   match kind {
     :text => ""
-    :figure => "f"
-    :table => "t"
+    :figure => marks.figures
+    :table => marks.tables
     :unnumbered_note => "n"
     :notes(first, last) => if first == last { "n{first}" } else { "nn{first}–{last}" }
   }

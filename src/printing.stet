@@ -2,6 +2,7 @@
 
 import markup
 import unicode
+import ./marks { Marks, usual_marks }
 import ./numbering { Shortening }
 import ./outline { Entry, is_linked }
 import ./ranges { Range }
@@ -11,6 +12,7 @@ pub data Style {
   see: Text = "See",
   see_also: Text = "See also",
   id_prefix: Text = "index",  // starts each id in the HTML, so that two indexes can share a page
+  marks: Marks = usual_marks,
 }
 
 pub fn text(entries: [Entry], style: Style) -> Text {
@@ -50,7 +52,7 @@ fn text_locator(range: Range, style: Style) -> Text {
   if range.kind == :text {
     label
   } else {
-    label + numbering.gap(range) + numbering.mark(range.kind)
+    label + numbering.gap(range) + numbering.mark(range.kind, style.marks)
   }
 }
 
@@ -117,7 +119,8 @@ fn html_line(entries: [Entry], at: Size, style: Style) -> Html {
 fn html_locator(range: Range, style: Style) -> Html {
   if range.kind is :figure | :table {
     label = numbering.label(range, style.shortening)
-    locator: Html = "{label}{numbering.gap(range)}<i>{numbering.mark(range.kind)}</i>"
+    mark = numbering.mark(range.kind, style.marks)
+    locator: Html = "{label}{numbering.gap(range)}<i>{mark}</i>"
     return if range.is_main { ", <strong>{locator}</strong>" } else { ", {locator}" }
   }
 
