@@ -236,7 +236,7 @@ spec fn Builder.is_trap(self, group: [Term]) -> Bool {
 
 // A finished index. Its entries are in the order in which they're printed.
 pub type Index { pub readonly entries: List<Entry> }
-  claim outline.is_linked(@entries)
+  claim outline.is_linked(@entries) and outline.is_folded(@entries)
   claim every at, entry in @entries {
     every target in entry.references { pointers.is_useful_target(@entries, at, target) }
   }

@@ -1,7 +1,7 @@
 // How a range's page numbers are written.
 
 import unicode
-import ./marks { Marks }
+import ./marks { Marks, usual_marks }
 import ./ranges { Kind, Range, last_front_page }
 
 // A convention for how much of a range's second number is written.
@@ -117,8 +117,8 @@ fn roman(page: Int) -> Text {
 const roman_numerals: Set<Text> = Set.of(List.filled_by(last_front_page, at => roman(at + 1)))
 
 // Whether a reader who met the text in a list of pages would take the start of it for more pages,
-// with or without marks.
-pub fn looks_like_pages(text: Str) -> Bool {
+// with or without marks. A reader knows f and t even in an index that has others.
+pub fn looks_like_pages(text: Str, marks: Marks = usual_marks) -> Bool {
   visible = unicode.split_where(text, c => unicode.is_default_ignorable(c)).join("")
   (start, rest) = visible.trim_start().cut_text(", ")
 
@@ -128,6 +128,7 @@ pub fn looks_like_pages(text: Str) -> Bool {
   // Joined notes have a dash of their own, so "45nn3–5" comes in two pieces.
   var needs_last_note = false
   for piece in unicode.split_where(item, c => is_range_dash(c)) {
+    if marks != usual_marks and not needs_last_note and is_marked_page(piece, marks) { continue }
     if not (if needs_last_note { is_number(piece) } else { looks_like_page(piece) }) {
       return false
     }
@@ -146,9 +147,19 @@ const mark_letters = ascii_set("ftn")
 // Whether it's a number or a Roman numeral, which may be followed by a mark up to its dash.
 fn looks_like_page(piece: Str) -> Bool {
   at = piece.find_in(mark_letters) else return is_number(piece) or roman_numerals.has(piece)
-  page = piece[..at]
-  is_spaced_numeral = page.ends_with(" ") and roman_numerals.has(page.trim_end())
-  (is_number(page) or is_spaced_numeral) and looks_like_mark(piece[at..])
+  is_page_before_mark(piece[..at]) and looks_like_mark(piece[at..])
+}
+
+// Whether it's a page with one of these marks, however the accents of either are composed.
+fn is_marked_page(piece: Str, marks: Marks) -> Bool {
+  composed = unicode.nfc(piece)
+  [marks.figures, marks.tables].any(mark => {
+    composed.strip_suffix(unicode.nfc(mark)) is some(page) and is_page_before_mark(page)
+  })
+}
+
+fn is_page_before_mark(page: Str) -> Bool {
+  is_number(page) or (page.ends_with(" ") and roman_numerals.has(page.trim_end()))
 }
 
 fn looks_like_mark(text: Str) -> Bool {

@@ -140,3 +140,32 @@ test looks_like_pages {
   "2nd"            => false
   "4f orbitals"    => false
 }
+
+fn looks_like_pages_with(figures: Str, text: Str) -> Bool {
+  looks_like_pages(text, Marks(figures, tables: "Tab"))
+}
+
+test looks_like_pages_with {
+  "fig", "4fig"                  => true
+  "fig", "4Tab"                  => true
+  "fig", "ix–x fig"              => true
+  "fig", "4fig–6Tab"             => true
+  "fig", "*1,200fig*, shape of"  => true
+  "fig", "4f\u{200e}ig"          => true
+  "fig", "4f"                    => true
+  "fig", "45nn3–5"               => true
+  "fig", "45nn3–5fig"            => false
+  "fig", "fig"                   => false
+  "fig", "4 fig"                 => false
+  "fig", "xfig"                  => false
+  "fig", "4figs"                 => false
+  "fig", "4tab"                  => false
+  "Anno", "4Anno"                => true
+  "nn", "4nn"                    => true
+  "nn", "45nn3"                  => false
+  "v", "x v"                     => true
+  "a\u{301}bra", "4ábra"         => true
+  "ábra", "4a\u{200e}\u{301}bra" => true
+  "ábra", "4abra"                => false
+  "\u{fa19}", "4神"              => true
+}

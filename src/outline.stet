@@ -2,6 +2,7 @@
 
 part proofs/outline
 
+import ./marks { Marks, usual_marks }
 import ./numbering { looks_like_pages }
 import ./ordering { FiledTerm, Keys, SortKey }
 import ./ranges { Range, is_merged, same_pages }
@@ -99,11 +100,11 @@ pub spec fn is_folded(entries: [Entry]) -> Bool {
 }
 
 spec fn shows_from(entry: Entry, level: Int) -> Bool {
-  0 <= level <= entry.term.size and shows(entry.heading, entry.term[level..])
+  0 <= level <= entry.term.size and shows(entry.heading, entry.term[level..], usual_marks)
 }
 
-spec fn shows(printed: Text, headings: [Text]) -> Bool {
-  if any level in 1..headings.size { looks_like_pages(headings[level]) } {
+spec fn shows(printed: Text, headings: [Text], marks: Marks) -> Bool {
+  if any level in 1..headings.size { looks_like_pages(headings[level], marks) } {
     printed == headings.join(": ")
   } else {
     printed == headings.join(", ")
@@ -219,7 +220,7 @@ fn nest(sorted: [FiledTerm], recorded: Recorded) -> List<Entry> {
     entries.push(Entry {
       term: filed.term,
       letter: filed.letter,
-      heading: fold(filed.term[levels_above..]),
+      heading: fold(filed.term[levels_above..], usual_marks),
       depth: open.size,
       parent,
       ranges: if recorded.get(filed.term) is some(found) { ranges.merge(found) } else { [] },
@@ -231,12 +232,24 @@ fn nest(sorted: [FiledTerm], recorded: Recorded) -> List<Entry> {
   entries
 }
 
+// Returns an entry's heading as it's printed with these marks. An index is built before they're
+// chosen, and they can make a folded subheading such as "4fig" look like a page.
+pub fn heading_with(entries: [Entry], at: Size, marks: Marks) -> Text {
+  require at < entries.size
+  proved require is_folded(entries)
+
+  entry = entries[at]
+  if marks == usual_marks { return entry.heading }
+  levels_above = if entry.parent is some(above) { entries[above].term.size } else { 0 }
+  fold(entry.term[levels_above..], marks)
+}
+
 // Puts headings on one line. Pages follow commas too, so "Apollo, 11" would seem to give a page.
-fn fold(headings: [Text]) -> Text {
-  claim shows(result, headings)
+fn fold(headings: [Text], marks: Marks) -> Text {
+  claim shows(result, headings, marks)
 
   for level in 1..headings.size {
-    if looks_like_pages(headings[level]) { return headings.join(": ") }
+    if looks_like_pages(headings[level], marks) { return headings.join(": ") }
   }
 
   headings.join(", ")

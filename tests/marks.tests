@@ -80,6 +80,40 @@ test "a caller can handle a refused mark, and is told which it was" {
   expect Marks(tables: mark) fails MarkError.not_letters(named) and named == mark
 }
 
+test "a folded subheading isn't mistaken for a page with a chosen mark, in that style alone" {
+  var builder = Builder()
+  builder.refer(["atoms"], ["orbitals"])
+  builder.add(["orbitals", "4fig"], :page(5))
+  builder.add(["plots"], :page(6))
+  builder.add(["plots", "axes", "x tab"], :page(7))
+  builder.add(["plots", "axes", "x tab", "scale"], :page(8))
+  builder.refer(["scales"], ["plots", "axes", "x tab", "scale"])
+  builder.add(["shells", "4f"], :page(9))
+  index = builder.build(word_by_word)
+  style = Style { marks: Marks("fig", "tab") }
+  expect lines(index, style) == [
+    "atoms. See orbitals: 4fig",
+    "orbitals: 4fig, 5",
+    "plots, 6",
+    "  axes: x tab, 7",
+    "    scale, 8",
+    "scales. See plots: axes: x tab: scale",
+    "shells: 4f, 9",
+  ]
+
+  expect html_line(index, style) == `atoms. <em>See</em> <a href="#index-1">orbitals: 4fig</a>`
+  expect index.html(style).text().contains(">orbitals: 4fig, 5<")
+  expect lines(index, Style {}) == [
+    "atoms. See orbitals, 4fig",
+    "orbitals, 4fig, 5",
+    "plots, 6",
+    "  axes, x tab, 7",
+    "    scale, 8",
+    "scales. See plots: axes, x tab: scale",
+    "shells: 4f, 9",
+  ]
+}
+
 data Settings is Json { style: Style }
 
 fn read_style(source: Str) -> Style? {
