@@ -2,7 +2,8 @@
 // each letter stands for the heading of one level.
 
 import bookindex {
-  Builder, Locator, Page, Pointer, Shortening, SortKey, Style, letter_by_letter, word_by_word,
+  Builder, Locator, Marks, Page, Pointer, Shortening, SortKey, Style, letter_by_letter,
+  word_by_word,
 }
 import html
 import random
@@ -46,11 +47,16 @@ const first_pages = [1, 6, 16, 96, 100, 106, 116, 321, 996, 1096, 12_996]
 const all_spellings: List<Text> = [
   "a", "b", "Acme Inc.", "etc.", "New", "new", "New York", "Newark", "New, Arthur", "éclair", "M3",
   "M12", "3D", "<&>", "11", "1,200", "950–1,200", "2,4-D", "Help!", "“‘Why?’”", "“Ode”", "(adj.)",
-  "4f", "4 t", "xii nn3–5",
+  "4f", "4 t", "xii nn3–5", "4fig", "ix–x Tab",
 ]
 
 // Those that a reader could take for pages.
 const page_like: List<Text> = ["11", "1,200", "950–1,200", "4f", "xii nn3–5"]
+
+// Those that a reader could take for pages only if the style has this mark.
+const marked: List<(Text, Text)> = [("4fig", "fig"), ("ix–x Tab", "Tab")]
+
+const all_marks: List<Text> = ["f", "t", "fig", "Tab", "nn", "a\u{301}bra", "表"]
 
 // Those that end a sentence.
 const sentences: List<Text> = ["Acme Inc.", "etc.", "Help!", "“‘Why?’”"]
@@ -66,11 +72,14 @@ fn random_term(edit rng: random.Rng) -> Text {
 
 fn random_style(edit rng: random.Rng) -> Style {
   if rng.below(6) == 0 { return Style {} }
+  var marks = copy all_marks
+  rng.shuffle(edit marks)
   Style {
     shortening: Shortening.all[rng.below(Shortening.all.size)],
     see: "Voir",
     see_also: "Voir aussi",
     id_prefix: ["names", "part-2", "índice & 100%"][rng.below(3)],
+    marks: if rng.below(4) == 0 { Marks() } else { Marks(marks[0], marks[1]) },
   }
 }
 
@@ -164,10 +173,16 @@ fn Book.flattened(self, terms: [Text]) -> List<Text> {
 
 fn Book.listed(self) -> List<Text> { @flattened(@letters().flat_map(letter => @under(letter))) }
 
+fn Book.is_page_like(self, heading: Text) -> Bool {
+  page_like.has(heading)
+    or marked.has((heading, @style.marks.figures))
+    or marked.has((heading, @style.marks.tables))
+}
+
 // What's printed for a term, and for any lone subentries that are folded into it.
 fn Book.folded(self, unfolded: Str) -> Text {
   headings = @headings(@line_of(unfolded)[unfolded.size - 1..])
-  headings.join(if headings[1..].any(each => page_like.has(each)) { ": " } else { ", " })
+  headings.join(if headings[1..].any(each => @is_page_like(each)) { ": " } else { ", " })
 }
 
 fn Book.name(self, term: Str) -> Text {
@@ -226,8 +241,8 @@ fn Book.pages(self, term: Str) -> Text {
     for page in @start(is_front)..@start(is_front) + page_count {
       for (place, mark) in [
         (Place.in_text, Text("")),
-        (:in_figure, "{space}f"),
-        (:in_table, "{space}t"),
+        (:in_figure, "{space}{@style.marks.figures}"),
+        (:in_table, "{space}{@style.marks.tables}"),
       ] {
         star = stars(own, place, page) else continue
         if stars(own, place, page - 1) == star { continue }

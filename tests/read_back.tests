@@ -1,6 +1,6 @@
 // Reads a printed line as a reader would, knowing nothing of how it was put together.
 
-import bookindex { Builder, Locator, Page, Shortening, Style, word_by_word }
+import bookindex { Builder, Locator, Marks, Page, Shortening, Style, word_by_word }
 import unicode
 
 type FirstPage = Int where 1 <= it <= 3900
@@ -16,6 +16,25 @@ data Pages {
   length: Length,
   is_main: Bool,
   place: Place = :in_text,
+}
+
+// Many of these could be confused with a note, a Roman numeral or each other.
+const mark_pairs: List<(Text, Text)> = [
+  ("t", "f"),
+  ("fig", "tab"),
+  ("f", "ff"),
+  ("nn", "N"),
+  ("x", "i"),
+  ("Anno", "nt"),
+  ("ábra", "表"),
+]
+
+type MarkChoice = Int where 0 <= it < mark_pairs.size
+
+// The usual marks, and a pair that's chosen.
+fn styles(shortening: Shortening, choice: MarkChoice) -> List<Style> {
+  (figures, tables) = mark_pairs[choice]
+  [Style { shortening }, Style { shortening, marks: Marks(figures, tables) }]
 }
 
 fn record(edit builder: Builder, term: [Str], pages: Pages) {
@@ -42,35 +61,37 @@ fn record(edit builder: Builder, term: [Str], pages: Pages) {
 }
 
 // The line of an index that has just this term.
-fn line_of(term: [Str], pages: Pages, shortening: Shortening) -> Text {
+fn line_of(term: [Str], pages: Pages, style: Style = Style {}) -> Text {
   var builder = Builder()
   record(edit builder, term, pages)
-  builder.build(word_by_word).text(Style { shortening }).lines()[1]
+  builder.build(word_by_word).text(style).lines()[1]
 }
 
 // Whatever follows a comma, and is a page or a range of them, with any marks, is taken for pages.
-fn pages_read(line: Str) -> List<Str> {
-  line.split_text(", ").list()[1..].filter(item => is_range(item.trim_chars("*").replace("–", "-")))
+fn pages_read(line: Str, marks: Marks) -> List<Str> {
+  line.split_text(", ")
+    .list()[1..]
+    .filter(item => is_range(item.trim_chars("*").replace("–", "-"), marks))
 }
 
 fn from_to(first: Int, last: Int) -> List<Int> {
   List.filled_by(last + 1 - first, at => first + at)
 }
 
-fn is_range(text: Str) -> Bool {
-  is_page(text) or from_to(0, text.size - 1).any(at => {
-    text[at] == '-' and is_page(text[..at]) and is_range(text[at + 1..])
+fn is_range(text: Str, marks: Marks) -> Bool {
+  is_page(text, marks) or from_to(0, text.size - 1).any(at => {
+    text[at] == '-' and is_page(text[..at], marks) and is_range(text[at + 1..], marks)
   })
 }
 
-fn is_page(text: Str) -> Bool {
+fn is_page(text: Str, marks: Marks) -> Bool {
   (numeral, spaced) = text.cut(' ')
   if is_numeral(numeral) {
-    return if spaced is some(mark) { is_mark(mark) } else { true }
+    return if spaced is some(mark) { is_mark(mark, marks) } else { true }
   }
 
   at = text.skip(0, ascii_set("0123456789,"))
-  is_number(text[..at]) and (at == text.size or is_mark(text[at..]))
+  is_number(text[..at]) and (at == text.size or is_mark(text[at..], marks))
 }
 
 // Only the standard forms are pages, so "xxxx" and "civil" aren't.
@@ -91,7 +112,8 @@ fn is_numeral(word: Str) -> Bool {
   word != "" and rest == ""
 }
 
-fn is_mark(text: Str) -> Bool {
+fn is_mark(text: Str, marks: Marks) -> Bool {
+  if text == marks.figures or text == marks.tables { return true }
   if text.strip_prefix("nn") is some(numbers) {
     (first, rest) = numbers.cut('-')
     return is_number(first) and rest is some(last) and is_number(last)
@@ -108,9 +130,14 @@ test "a line shows its own pages and no others, even if a subheading looks like 
   pages: Pages,
   decoy: Pages,
   shortening: Shortening,
+  choice: MarkChoice,
 ) {
-  recorded = line_of(["war"], pages, shortening).trim_prefix("war, ")
-  lookalike = line_of(["war"], decoy, shortening).trim_prefix("war, ")
+  for style in styles(shortening, choice) { expect_own_pages(pages, decoy, style) }
+}
+
+fn expect_own_pages(pages: Pages, decoy: Pages, style: Style) {
+  recorded = line_of(["war"], pages, style).trim_prefix("war, ")
+  lookalike = line_of(["war"], decoy, style).trim_prefix("war, ")
   for subheading in [Text(lookalike), lookalike.replace("–", "-"), "{lookalike}, causes of"] {
     terms: List<List<Str>> = [
       ["war", subheading],
@@ -120,8 +147,8 @@ test "a line shows its own pages and no others, even if a subheading looks like 
     ]
 
     for term in terms {
-      line = line_of(term, pages, shortening)
-      expect pages_read(line) == [recorded]
+      line = line_of(term, pages, style)
+      expect pages_read(line, style.marks) == [recorded]
       expect line.replace(": ", ", ") == "{term.join(", ")}, {recorded}"
     }
   }
@@ -134,23 +161,33 @@ fn strings_of(pieces: [Str], most: Size) -> List<Text> {
   pieces.flat_map(piece => rests.map(rest => "{piece}{rest}"))
 }
 
-test "a fold has a colon exactly if a comma would make its subheading read as pages" {
+fn expect_colons_where_needed(subheadings: [Text], marks: Marks) {
   pages = Pages { is_front: false, first: 7, length: 0, is_main: false }
+
+  // One that ends with a space is trimmed into another of them.
+  for subheading in subheadings.filter(each => not each.ends_with(" ")) {
+    with_comma = "war, {subheading}, 7"
+    expect line_of(["war", subheading], pages, Style { marks })
+      == if pages_read(with_comma, marks) == ["7"] { with_comma } else { "war: {subheading}, 7" }
+  }
+}
+
+test "a fold has a colon exactly if a comma would make its subheading read as pages" {
   plain = strings_of(["1", "200", ",", "–", "-", "D"], 5)
   marked = strings_of(["4", "x", "f", "t", "n", "n3", "–", "–x ", "4 ", "F"], 4)
     + strings_of(["4", "n", "nn3", "-5", "f", "x n"], 5)
+  expect_colons_where_needed(plain + marked, Marks())
+}
 
-  // One that ends with a space is trimmed into another of them.
-  for subheading in (plain + marked).filter(each => not each.ends_with(" ")) {
-    with_comma = "war, {subheading}, 7"
-    expect line_of(["war", subheading], pages, :full)
-      == if pages_read(with_comma) == ["7"] { with_comma } else { "war: {subheading}, 7" }
-  }
+test "the same goes for a fold in a style that chooses its marks" {
+  (figures, tables) = mark_pairs[each(0..mark_pairs.size)]
+  subheadings = strings_of(["4", "x ", "f", "nn3", "-5", "–", figures, tables], 4)
+  expect_colons_where_needed(subheadings, Marks(figures, tables))
 }
 
 fn has_colon(subheading: Str) -> Bool {
   pages = Pages { is_front: false, first: 7, length: 0, is_main: false }
-  line_of(["war", subheading], pages, :full).starts_with("war: ")
+  line_of(["war", subheading], pages).starts_with("war: ")
 }
 
 test "subheadings that print alike are folded alike" {
@@ -198,19 +235,22 @@ fn value(number: Str) -> Int {
   })
 }
 
-fn spots_read(locator: Str) -> List<Text> {
+fn spots_read(locator: Str, marks: Marks) -> List<Text> {
   is_front = not locator[0].is_digit()
-  at = locator.find_in(ascii_set(" ftn")) else locator.size
-  (start, rest) = locator[..at].cut_text("–")
+  (pages, after) = unicode.split_prefix_where(locator, c => {
+    if is_front { c != ' ' } else { c.is_digit() or c == '–' }
+  })
+
+  (start, rest) = pages.cut_text("–")
   end = rest else start
   first = value(start)
   last = if is_front { value(end) } else { value(start[..max(start.size - end.size, 0)] + end) }
-  mark = locator[at..].trim_start()
+  mark = after.trim_start()
   whats: List<Text> = match mark {
     "" => ["text"]
-    "f" => ["figure"]
-    "t" => ["table"]
     "n" => ["note"]
+    _ if mark == marks.figures => ["figure"]
+    _ if mark == marks.tables => ["table"]
     else => {
       numbers = mark.trim_chars("n").split_text("–").map(number => value(number))
       from_to(numbers[0], numbers[numbers.size - 1]).map(number => "note {number}")
@@ -223,25 +263,29 @@ fn spots_read(locator: Str) -> List<Text> {
 test "a line gives each recorded page, figure, table and note once, as main if it ever was" (
   drawn: List<Pages>,
   shortening: Shortening,
+  choice: MarkChoice,
 ) {
   // Each is also tried in a crowd around page 100, where most of them meet.
   crowded =
     drawn.map(pages => Pages { ..pages, first: 97 + pages.first % 6, length: pages.length % 4 })
   for all in [drawn, crowded] {
-    var builder = Builder(), given = Map<Text, Bool>(), found = Map<Text, Bool>()
+    var builder = Builder(), given = Map<Text, Bool>()
     for pages in all {
       record(edit builder, ["war"], pages)
       for name in spots_given(pages) { given[name] = pages.is_main or given.get(name) == true }
     }
 
-    line = builder.build(word_by_word).text(Style { shortening }).trim_end()
-    for item in line.split_text(", ").list()[1..] {
-      for name in spots_read(item.trim_chars("*")) {
-        expect not found.has(name)
-        found[name] = item.starts_with("*") and item.ends_with("*")
+    index = builder.build(word_by_word)
+    for style in styles(shortening, choice) {
+      var found = Map<Text, Bool>()
+      for item in index.text(style).trim_end().split_text(", ").list()[1..] {
+        for name in spots_read(item.trim_chars("*"), style.marks) {
+          expect not found.has(name)
+          found[name] = item.starts_with("*") and item.ends_with("*")
+        }
       }
-    }
 
-    expect found == given
+      expect found == given
+    }
   }
 }
