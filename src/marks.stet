@@ -15,6 +15,7 @@ MarkError is Shown {
 }
 
 pub type Marks { pub readonly figures: Text, pub readonly tables: Text }
+  claim are_valid(@figures, @tables)
 
 Marks is Equal
 
@@ -34,15 +35,47 @@ pub data Chosen { figures: Text = "f", tables: Text = "t" }
 
 pub const usual_marks = Marks { figures: "f", tables: "t" }
 
+spec fn are_valid(figures: Str, tables: Str) -> Bool {
+  is_valid(figures) and is_valid(tables) and unicode.nfc(figures) != unicode.nfc(tables)
+}
+
+pub spec fn is_valid(mark: Str) -> Bool {
+  mark != "" and mark != "n" and every at, c in mark.char_list() {
+    is_accent = unicode.category(c) is :nonspacing_mark | :spacing_mark
+    (unicode.is_letter(c) or (at > 0 and is_accent)) and not unicode.is_default_ignorable(c)
+  }
+}
+
 // Chooses either mark or both, as in `Marks(figures: "fig", tables: "tab")`. They're checked as a
 // pair, so that a style can't fail when it's printed.
 pub fn Marks.new(figures: Str = "f", tables: Str = "t") -> Marks fails MarkError {
+  claim succeeds == are_valid(figures, tables)
+  claim if succeeds { result.figures == figures and result.tables == tables }
+
   check_mark(figures)
   check_mark(tables)
 
   // A reader couldn't tell a figure from a table.
   if unicode.nfc(figures) == unicode.nfc(tables) { fail :used_for_both(figures) }
   Marks { figures, tables }
+}
+
+pub proof fn has_no_digit(mark: Str, at: Int) {
+  require is_valid(mark), 0 <= at < mark.size
+
+  claim not mark[at].is_digit()
+
+  if mark[at].is_digit() {
+    utf8_chars_cut(mark, at)
+    position = utf8_chars(mark[..at]).size
+    prove utf8_chars(mark[at..])[0] == mark[at]
+    prove mark.char_list()[position] is '0'..='9'
+    prove every c: Char {
+      if c is '0'..='9' {
+        not unicode.is_letter(c) and unicode.category(c) == :decimal_number
+      }
+    }
+  }
 }
 
 fn check_mark(mark: Str) fails MarkError {

@@ -1,7 +1,7 @@
 // How a range's page numbers are written.
 
 import unicode
-import ./marks { Marks, usual_marks }
+import ./marks { Marks, has_no_digit, usual_marks }
 import ./ranges { Kind, Range, last_front_page }
 
 // A convention for how much of a range's second number is written.
@@ -37,6 +37,17 @@ pub fn mark(kind: Kind, marks: Marks) -> Text {
     :unnumbered_note => "n"
     :notes(first, last) => if first == last { "n{first}" } else { "nn{first}–{last}" }
   }
+}
+
+// Whatever the marks, a figure or a table never prints like any other kind.
+pub proof fn marks_tell_kinds_apart(kind: Kind, other: Kind, marks: Marks) {
+  require kind is :figure | :table, other != kind
+
+  claim mark(kind, marks) != mark(other, marks)
+
+  chosen = if kind == :figure { marks.figures } else { marks.tables }
+  if chosen.size > 1 { has_no_digit(chosen, 1) }
+  if chosen.size > 2 { has_no_digit(chosen, 2) }
 }
 
 // Returns what goes before a mark, so that it isn't read as part of a Roman numeral.

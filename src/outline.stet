@@ -103,6 +103,14 @@ spec fn shows_from(entry: Entry, level: Int) -> Bool {
   0 <= level <= entry.term.size and shows(entry.heading, entry.term[level..], usual_marks)
 }
 
+// The headings of an entry's term that its parent's doesn't have.
+spec fn own_headings(entries: [Entry], at: Size) -> [Text] {
+  require at < entries.size and is_folded(entries)
+
+  entry = entries[at]
+  if entry.parent is some(above) { entry.term[entries[above].term.size..] } else { entry.term }
+}
+
 spec fn shows(printed: Text, headings: [Text], marks: Marks) -> Bool {
   if any level in 1..headings.size { looks_like_pages(headings[level], marks) } {
     printed == headings.join(": ")
@@ -237,6 +245,8 @@ fn nest(sorted: [FiledTerm], recorded: Recorded) -> List<Entry> {
 pub fn heading_with(entries: [Entry], at: Size, marks: Marks) -> Text {
   require at < entries.size
   proved require is_folded(entries)
+
+  claim shows(result, own_headings(entries, at), marks)
 
   entry = entries[at]
   if marks == usual_marks { return entry.heading }
