@@ -60,6 +60,7 @@ pub fn Marks.new(figures: Str = "f", tables: Str = "t") -> Marks fails MarkError
   Marks { figures, tables }
 }
 
+// So a mark is never a numbered note's, such as "n3".
 pub proof fn has_no_digit(mark: Str, at: Int) {
   require is_valid(mark), 0 <= at < mark.size
 
@@ -68,13 +69,7 @@ pub proof fn has_no_digit(mark: Str, at: Int) {
   if mark[at].is_digit() {
     utf8_chars_cut(mark, at)
     position = utf8_chars(mark[..at]).size
-    prove utf8_chars(mark[at..])[0] == mark[at]
     prove mark.char_list()[position] is '0'..='9'
-    prove every c: Char {
-      if c is '0'..='9' {
-        not unicode.is_letter(c) and unicode.category(c) == :decimal_number
-      }
-    }
   }
 }
 
