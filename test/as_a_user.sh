@@ -21,7 +21,7 @@ rm -f src/main.tests
 cat > src/main.stet <<'END'
 must only panic explicitly
 
-import books/bookindex { Builder, SortKey, word_by_word }
+import books/bookindex { Builder, Marks, SortKey, Style, word_by_word }
 
 fn main() {
   var builder = Builder()
@@ -39,6 +39,9 @@ fn main() {
   })
 
   Console.print(index.html().text())
+
+  style = Style { marks: Marks(figures: "fig") }
+  if style != Style {} { Console.print(index.text(style)) }
 }
 END
 stet release

@@ -1,6 +1,6 @@
 // Indexes far more than any book has, in shapes that would stall or overflow a careless indexer.
 
-import bookindex { Builder, word_by_word }
+import bookindex { Builder, Marks, Style, word_by_word }
 import random
 
 fn many_entries() {
@@ -31,6 +31,22 @@ fn many_notes() {
   }
 
   if index.html().text().count("<i>") != 100_001 { panic("the HTML has the wrong number of marks") }
+}
+
+fn chosen_marks() {
+  var builder = Builder()
+  for count in 1..=50_000 {
+    builder.add_figure(["part {count}", "{count}рис"], :page(count))
+    builder.refer(["see {count}"], ["part {count}"])
+  }
+
+  long_mark = "a\u{301}".repeat(250_000)
+  builder.add_table(["long", "4{long_mark}"], :page(1))
+  index = builder.build(word_by_word)
+  style = Style { marks: Marks(figures: "рис", tables: long_mark) }
+  if index.text(style).count(": ") != 100_001 or index.html(style).text().count(": ") != 100_001 {
+    panic("a subheading with a chosen mark was folded wrongly")
+  }
 }
 
 fn long_chain() {
@@ -65,6 +81,7 @@ fn long_headings() {
 fn main() {
   many_entries()
   many_notes()
+  chosen_marks()
   long_chain()
   deep_term()
   long_headings()
