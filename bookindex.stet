@@ -242,11 +242,17 @@ pub type Index { pub readonly entries: List<Entry> }
   }
 
 // Returns a line for each letter and each entry, with main discussions between asterisks.
-pub fn Index.text(self, style: Style = Style {}) -> Text { printing.text(@entries, style) }
+pub fn Index.text(self, style: Style = Style {}) -> Text {
+  if style.marks == marks.usual_marks { return printing.text(@entries, style) }
+  printing.text(outline.refold(@entries, style.marks), style)
+}
 
 // Returns a section for each letter, with the entries in nested lists. Main discussions are in
 // <strong>, and each cross-reference is a link.
-pub fn Index.html(self, style: Style = Style {}) -> Html { printing.html(@entries, style) }
+pub fn Index.html(self, style: Style = Style {}) -> Html {
+  if style.marks == marks.usual_marks { return printing.html(@entries, style) }
+  printing.html(outline.refold(@entries, style.marks), style)
+}
 
 // The usual sort order, in which "New York" comes before "Newark". It ignores case, accents and
 // most punctuation, and puts numbers in order of their values.

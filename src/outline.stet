@@ -240,18 +240,20 @@ fn nest(sorted: [FiledTerm], recorded: Recorded) -> List<Entry> {
   entries
 }
 
-// Returns an entry's heading as it's printed with these marks. An index is built before they're
+// Returns the entries as they're printed with these marks. An index is built before those are
 // chosen, and they can make a folded subheading such as "4fig" look like a page.
-pub fn heading_with(entries: [Entry], at: Size, marks: Marks) -> Text {
-  require at < entries.size
+pub fn refold(entries: [Entry], marks: Marks) -> List<Entry> {
   proved require is_folded(entries)
 
-  claim shows(result, own_headings(entries, at), marks)
+  claim result.size == entries.size and every at, entry in result {
+    shows(entry.heading, own_headings(entries, at), marks)
+      and entry == Entry { ..entries[at], heading: entry.heading }
+  }
 
-  entry = entries[at]
-  if marks == usual_marks { return entry.heading }
-  levels_above = if entry.parent is some(above) { entries[above].term.size } else { 0 }
-  fold(entry.term[levels_above..], marks)
+  entries.map(entry => {
+    levels_above = if entry.parent is some(above) { entries[above].term.size } else { 0 }
+    Entry { ..entry, heading: fold(entry.term[levels_above..], marks) }
+  })
 }
 
 // Puts headings on one line. Pages follow commas too, so "Apollo, 11" would seem to give a page.

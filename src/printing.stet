@@ -4,7 +4,7 @@ import markup
 import unicode
 import ./marks { Marks, usual_marks }
 import ./numbering { Shortening }
-import ./outline { Entry, heading_with, is_folded, is_linked }
+import ./outline { Entry, is_linked }
 import ./ranges { Range }
 
 pub data Style {
@@ -16,7 +16,7 @@ pub data Style {
 }
 
 pub fn text(entries: [Entry], style: Style) -> Text {
-  proved require is_linked(entries) and is_folded(entries)
+  proved require is_linked(entries)
 
   var output = ""
   for at, entry in entries {
@@ -33,17 +33,17 @@ pub fn text(entries: [Entry], style: Style) -> Text {
 
 fn text_line(entries: [Entry], at: Size, style: Style) -> Text {
   require at < entries.size
-  proved require is_linked(entries) and is_folded(entries)
+  proved require is_linked(entries)
 
   entry = entries[at]
-  var line = "  ".repeat(entry.depth) + heading_with(entries, at, style.marks)
+  var line = "  ".repeat(entry.depth) + entry.heading
   for range in entry.ranges {
     locator = text_locator(range, style)
     line.add(if range.is_main { ", *{locator}*" } else { ", {locator}" })
   }
 
   if entry.references.is_empty() { return line }
-  targets = entry.references.map(target => full_name(entries, target, style.marks))
+  targets = entry.references.map(target => full_name(entries, target))
   "{line}{full_stop(entry)} {see_words(entries, at, style)} {targets.join("; ")}"
 }
 
@@ -59,7 +59,7 @@ fn text_locator(range: Range, style: Style) -> Text {
 // A package's Html has to close each tag in the string that opens it. So this works from the last
 // entry to the first, which has an entry's subentries ready before the entry itself.
 pub fn html(entries: [Entry], style: Style) -> Html {
-  proved require is_linked(entries) and is_folded(entries)
+  proved require is_linked(entries)
 
   var subentries = entries.map(_ => List<Html>())
   var main_entries = List<Html>(), sections = List<Html>()
@@ -95,10 +95,10 @@ fn drain_into_list(edit last_first: List<Html>) -> Html {
 
 fn html_line(entries: [Entry], at: Size, style: Style) -> Html {
   require at < entries.size
-  proved require is_linked(entries) and is_folded(entries)
+  proved require is_linked(entries)
 
   entry = entries[at]
-  var parts: List<Html> = ["{heading_with(entries, at, style.marks)}"]
+  var parts: List<Html> = ["{entry.heading}"]
   for range in entry.ranges { parts.push(html_locator(range, style)) }
 
   for count, target in entry.references {
@@ -109,9 +109,7 @@ fn html_line(entries: [Entry], at: Size, style: Style) -> Html {
         "{full_stop(entry)} <em>{see_words(entries, at, style)}</em> "
       }
     )
-    parts.push(
-      "<a href=\"#{style.id_prefix}-{target}\">{full_name(entries, target, style.marks)}</a>"
-    )
+    parts.push("<a href=\"#{style.id_prefix}-{target}\">{full_name(entries, target)}</a>")
   }
 
   "{parts}"
@@ -158,19 +156,18 @@ fn see_words(entries: [Entry], at: Size, style: Style) -> Text {
 }
 
 // Names an entry by the headings that a reader passes on the way to it, as in "bread: rye".
-fn full_name(entries: [Entry], at: Size, marks: Marks) -> Text {
+fn full_name(entries: [Entry], at: Size) -> Text {
   require at < entries.size
-  proved require is_linked(entries) and is_folded(entries)
+  proved require is_linked(entries)
 
-  var headings: List<Text> = [heading_with(entries, at, marks)], position = at
+  var headings: List<Str> = [entries[at].heading], position = at
   for climbed in 0..entries[at].depth {
     invariant 0 <= position < entries.size
       and entries[position].depth + climbed == entries[at].depth
 
     position = entries[position].parent else never
-    headings.push(heading_with(entries, position, marks))
+    headings.push(entries[position].heading)
   }
 
-  headings.reverse()
-  headings.join(": ")
+  headings.reversed().join(": ")
 }
