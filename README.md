@@ -52,10 +52,10 @@ A term is a heading, followed by a subheading for each level of subentry.
 | `builder.refer(from, to)` | Adds a pointer. It prints as "See", or as "See also" if its entry has pages or subentries. |
 | `builder.build(order)` | Returns the `Index`. It fails with a `PointerError` that lists the pointers whose targets are missing, or else those that only lead round in a circle. |
 | `index.text(style)` | Returns text, with main discussions between asterisks. |
-| `index.html(style)` | Returns `Html`: a `<div class="index">` of sections and nested lists, with main discussions in `<strong>`, f and t marks in `<i>`, and cross-references as links. |
-| `index.entries` | Has the entries as data, for a format of your own. Each of an entry's `ranges` has a `kind`: `:text`, `:figure`, `:table`, `:unnumbered_note` or `:notes(first, last)`, whose numbers are the same for a single note. |
+| `index.html(style)` | Returns `Html`: a `<div class="index">` of sections and nested lists, with main discussions in `<strong>`, the marks of figures and tables in `<i>`, and cross-references as links. |
+| `index.entries` | Has the entries as data, for a format of your own. Each of an entry's `ranges` has a `kind`: `:text`, `:figure`, `:table`, `:unnumbered_note` or `:notes(first, last)`, whose numbers are the same for a single note. Its `heading` is folded as for the marks f and t. |
 
-The style is optional. Its `see` and `see_also` change those words, and `id_prefix` keeps two indexes on one web page apart. Its `shortening` is one of these, and Roman numerals and note numbers are never shortened.
+The style is optional. Its `see` and `see_also` change those words, `marks` [changes f and t](#choosing-the-marks), and `id_prefix` keeps two indexes on one web page apart. Its `shortening` is one of these, and Roman numerals and note numbers are never shortened.
 
 | `shortening` | | | | |
 |-|-|-|-|-|
@@ -76,6 +76,41 @@ The style is optional. Its `see` and `see_also` change those words, and `id_pref
 
 Each kind merges only with its own, and notes join only if they're on one page and have consecutive numbers. An entry lists them all together by first page, as in `pump, 12–15, 12–13f, 12t, 14n2, 20f`. They all count as pages for pointers.
 
+### Choosing the marks
+A style can give the mark for figures, for tables or for both. One that you leave out stays f or t, and one index can be printed in several styles.
+
+```stet
+import books/bookindex { Builder, Marks, Style, word_by_word }
+
+fn main() {
+  var builder = Builder()
+  builder.add_figure(["pump"], :span(12, 13))
+  builder.add_table(["pump"], :front_page(11))
+  index = builder.build(word_by_word)
+
+  marks = Marks(figures: "fig", tables: "tab")
+  Console.print(index.text(Style { marks }))
+  Console.print(index.text(Style { marks: Marks(figures: "Abb") }))
+}
+```
+```
+P
+pump, xi tab, 12–13fig
+
+P
+pump, xi t, 12–13Abb
+```
+
+A mark is letters of any script and case, with their accents, and it prints as you gave it. `Marks(…)` fails with a `MarkError`, which you can `catch`, and which names the mark:
+
+| `MarkError` | When |
+|-|-|
+| `:not_letters(mark)` | It's empty, or has anything else in it, such as a stop, a space, a digit or an invisible character. |
+| `:used_for_notes(mark)` | It's "n", so `12n` could be a note. |
+| `:used_for_both(mark)` | Figures and tables would have the same mark. That includes `Marks(figures: "t")`, since tables keep their t. |
+
+A folded subheading that looks like a page with one of your marks gets a colon in that style, as in `orbitals: 4fig, 5`.
+
 ## Sort orders
 `word_by_word` puts "New York" before "Newark", and `letter_by_letter` puts it after. Both ignore case, accents and most punctuation, and put "M3" before "M12" and "950" before "1,200". For another alphabet or rule, pass any function that gives a heading its letter and a key to sort by:
 
@@ -92,7 +127,8 @@ expect without_article("The Hague") == SortKey { letter: "H", key: "hague" }
 - A folded entry may print like another heading: `["bread", "rye"]` and `["bread, rye"]` are two entries that can both say `bread, rye`. Record both the same way if they're one term, and otherwise reword one.
 - A heading that ends with a number prints as you gave it, so "Paris, 1919" on page 4 gives `Paris, 1919, 4`. The same goes for a mark, as in "orbitals, 4f". Write "Paris (1919)", or make the end a subheading.
 - Spellings that differ by an apostrophe, a hyphen, a ligature or a direction mark are different terms, as "O'Brien" and "O’Brien" are. Choose one spelling, and convert the others before you record them or point to them.
-- A CJK compatibility ideograph, such as U+FA19, prints as its ordinary form, which some fonts draw differently. To keep the variant, write the ordinary one with its variation selector, here U+795E U+FE00.
+- Marks are told apart by their characters, so a Latin "T" and a Cyrillic "Т" are accepted together, though they look alike.
+- A CJK compatibility ideograph in a heading, such as U+FA19, prints as its ordinary form, which some fonts draw differently. To keep the variant, write the ordinary one with its variation selector, here U+795E U+FE00.
 
 ## What's proved
 `add`, `add_main`, `add_figure`, `add_table`, `add_note` and `refer` accept a call exactly if its pages, terms and note number are valid, and then record just what they were given, with each term's spelling tidied. Pages are valid if they start at 1 or later and don't run backwards, and front matter ends by 3999. A note number is valid if it's 1 or more. A term is valid if it has a heading, and none of its headings is blank or has a control character once it's tidied. A call that's refused changes nothing.
@@ -106,15 +142,17 @@ These hold for `index.entries`:
 - Its cross-references are exactly the other entries at which its own pointers first come to pages, once each and in the index's order. So each leads to an entry with pages, its own or its subentries', and an entry has some exactly if it was given a pointer.
 - Each entry is under the letter that your order gives its first heading. A letter's entries are together, sorted level by level by key and then by spelling, and the letters go by their first entries.
 
+`Marks(…)` accepts two marks exactly if each is a letter followed by any letters and accents, with nothing invisible, neither is "n", and they differ once their accents are composed. It keeps them as they were given. Whichever are chosen, a figure's or a table's mark is never the same as another kind's, such as a note's `n3`. Folding the entries again for those marks changes nothing but the commas and colons that join their headings.
+
 What's said of `build` and its entries is proved for any sort order that has no effects. It's also proved that a shortened range reads back as its own first and last pages, that the package's own code doesn't panic, and that its loops end. The proofs take Stet's libraries on trust, and don't rule out a panic in those or in your sort order, or running out of memory.
 
 ## What's only tested
 - Tidying a term's spelling, which decides whether two spellings are one term, and that it doesn't change what a heading shows. That's tried on every character, by Unicode's rule for which spellings look the same.
-- Telling which folded subheadings could be taken for pages, figures, tables or notes, and so get a colon, as in `Apollo: 11, 42` and `orbitals: 4f, 5`.
+- Telling which folded subheadings could be taken for pages, figures, tables or notes, with the usual marks or the style's, and so get a colon, as in `Apollo: 11, 42` and `orbitals: 4f, 5`.
 - The keys and letters that the two built-in orders give, including that numbers go by their values with or without thousands commas.
-- Which error a refusal gives, and which pointers it lists.
+- Which error a refusal gives, and which pointers or mark it names.
 - Printing the marks, the note numbers, and the asterisks or bold type. So the entries are proved to have just what was recorded, but that a printed line reads back as that is tested.
 - Each convention's choice of digits, and Roman numerals.
-- Laying the entries out as text and HTML, including the stop before "See", the names in cross-references and where links lead.
+- Laying the entries out as text and HTML, including the stop before "See", the names in cross-references and where links lead. So it's tested that the two have the same wording in every style, and that a style with no marks prints f and t.
 
-tests/model.tests compares whole indexes with a plain indexer's, in several orders and styles, and follows each link in their HTML. tests/read_back.tests reads the pages, figures, tables and notes back from printed lines, and tests/lines.tests reads back the headings and the stops. test/large.stet indexes 500,000 occurrences in the text, and as many in figures, tables and notes, in about a second. test/as_a_user.sh adds the package to a new program, checks that it isn't warned of guards or loops, and releases that program.
+tests/model.tests compares whole indexes with a plain indexer's, in several orders and styles, with and without chosen marks, and follows each link in their HTML. tests/read_back.tests reads the pages, figures, tables and notes back from printed lines, and tests/lines.tests reads back the headings and the stops. test/large.stet indexes 500,000 occurrences in the text, and as many in figures, tables and notes, in about a second. test/as_a_user.sh adds the package to a new program, checks that it isn't warned of guards or loops, and releases that program.
