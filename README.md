@@ -131,20 +131,35 @@ expect without_article("The Hague") == SortKey { letter: "H", key: "hague" }
 - A CJK compatibility ideograph in a heading, such as U+FA19, prints as its ordinary form, which some fonts draw differently. To keep the variant, write the ordinary one with its variation selector, here U+795E U+FE00.
 
 ## What's proved
-`add`, `add_main`, `add_figure`, `add_table`, `add_note` and `refer` accept a call exactly if its pages, terms and note number are valid, and then record just what they were given, with each term's spelling tidied. Pages are valid if they start at 1 or later and don't run backwards, and front matter ends by 3999. A note number is valid if it's 1 or more. A term is valid if it has a heading, and none of its headings is blank or has a control character once it's tidied. A call that's refused changes nothing.
+The proofs cover what you record and the data in `index.entries`. Printing that data as text or HTML is [only tested](#whats-only-tested).
 
-`build` succeeds exactly if every pointer leads to pages at an entry other than its own. So it refuses a pointer to a term that isn't in the index, and one into a group of terms that have no pages and only point to one another. src/reading.stet defines where a pointer leads.
+**Recording.** `add`, `add_main`, `add_figure`, `add_table`, `add_note` and `refer` accept every valid call, and record just what they were given, with each term's spelling tidied. They refuse any other call, and then change nothing. A call is valid if:
+- Its pages start at 1 or later and don't run backwards, and any front matter ends by 3999.
+- Its note number, if it has one, is 1 or more.
+- Each term has a heading, and no heading is blank or has a control character once it's tidied.
 
-These hold for `index.entries`:
-- There's one entry for each recorded term, one for each heading that has several subentries, and no other. Each is nested under the nearest entry that its term begins with, and its heading is the rest of its term, which is how a lone subentry is folded.
+**Pointers.** A pointer is followed until it comes to an entry with pages, its own or its subentries'. An entry with none passes the reader on, through its own pointers and its subentries'.
+- `build` succeeds exactly if every pointer leads to pages at an entry other than its own. So it refuses a pointer to a term that isn't in the index, and terms that have no pages and only point to one another.
+- An entry's cross-references are exactly the other entries that its pointers lead to, once each and in the index's order. An entry that was given a pointer always has at least one.
+
+**Entries.**
+- There's one entry for each recorded term, one for each heading that has several subentries, and no other.
+- Each is nested under the nearest entry that its term begins with, and its heading is the rest of its term. That's how a lone subentry is folded.
+- Each is under the letter that your order gives its first heading. A letter's entries are together, sorted level by level by key and then by spelling, and the letters go by their first entries.
+
+**Pages.**
 - An entry's ranges expand to exactly the text pages, figures, tables and notes that were recorded for it, each as its own kind, and exactly the main discussions are marked.
-- Its ranges go front matter first, then by first page, and then text, figure, table, unnumbered note and notes by number. Nothing is listed twice, and no two could be joined. Each lies wholly in the front matter or wholly in the main pages, and one of notes is on a single page.
-- Its cross-references are exactly the other entries at which its own pointers first come to pages, once each and in the index's order. So each leads to an entry with pages, its own or its subentries', and an entry has some exactly if it was given a pointer.
-- Each entry is under the letter that your order gives its first heading. A letter's entries are together, sorted level by level by key and then by spelling, and the letters go by their first entries.
+- Nothing is listed twice, and no two ranges could be joined.
+- A range never joins front matter to the main pages, and joined notes are on one page.
+- Front matter comes first, and then ranges go by their first pages. Where those tie, the order is text, figure, table, unnumbered note, and then notes by number.
 
-`Marks(…)` accepts two marks exactly if each is a letter followed by any letters and accents, with nothing invisible, neither is "n", and they differ once their accents are composed. It keeps them as they were given. Whichever are chosen, a figure's or a table's mark is never the same as another kind's, such as a note's `n3`. Folding the entries again for those marks changes nothing but the commas and colons that join their headings.
+**Marks and shortening.**
+- `Marks(…)` accepts two marks exactly if each is a letter followed by any letters and accents, neither has a character that Unicode lists as invisible, neither is "n", and they differ by more than how their accents are encoded. It keeps them as you gave them.
+- A figure's or a table's mark never has the same characters as another kind's, such as a note's `n3`. It may still [look like one](#limits).
+- Choosing marks changes no entry's pages, place or cross-references. In a folded heading, it can only change whether commas or colons join the parts.
+- A shortened range, such as 121–28, reads back as its own first and last pages.
 
-What's said of `build` and its entries is proved for any sort order that has no effects. It's also proved that a shortened range reads back as its own first and last pages, that the package's own code doesn't panic, and that its loops end. The proofs take Stet's libraries on trust, and don't rule out a panic in those or in your sort order, or running out of memory.
+It's also proved that the package's own code doesn't panic, and that its loops end. What's said of `build` and its entries holds for any sort order that only computes its answer, and has no effects such as printing or reading a file. The proofs take Stet's libraries on trust, and don't rule out a panic in those or in your sort order, or running out of memory.
 
 ## What's only tested
 - Tidying a term's spelling, which decides whether two spellings are one term, and that it doesn't change what a heading shows. That's tried on every character, by Unicode's rule for which spellings look the same.
