@@ -106,6 +106,22 @@ test "a direction mark or a no-break hyphen doesn't let a folded number read as 
   expect lines(builder.build(word_by_word)) == ["Apollo: 11\u{200e}, 42", "war: 1914\u{2011}18, 7"]
 }
 
+test "a folded range isn't mistaken for pages, whatever its dash and spacing" {
+  var builder = Builder()
+  builder.add(["war", "1914 – 18"], :page(42))
+  builder.add(["truce", "1918—19"], :page(43))
+  builder.add(["siege", "1941−44"], :page(44))
+  builder.add(["plates", "ix - x"], :page(45))
+  builder.add(["range", "4 – 6 mm"], :page(46))
+  expect lines(builder.build(word_by_word)) == [
+    "plates: ix - x, 45",
+    "range, 4 – 6 mm, 46",
+    "siege: 1941−44, 44",
+    "truce: 1918—19, 43",
+    "war: 1914 – 18, 42",
+  ]
+}
+
 test "a heading that ends a sentence gets no second stop" {
   var builder = Builder()
   builder.add(["musicals"], :page(1))
