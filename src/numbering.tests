@@ -1,4 +1,5 @@
 import ./ranges { PageNumber }
+import /tests/chars { all_in, dashes }
 
 fn body(first: PageNumber, last: PageNumber, shortening: Shortening) -> Text {
   label(Range { part: :body, first, last, is_main: false }, shortening)
@@ -125,7 +126,7 @@ test looks_like_pages {
   "f"              => false
   "n3"             => false
   "xf"             => false
-  "x -5"           => false
+  "x -5"           => true
   "civil t"        => false
   "4 n3"           => false
   "4ff"            => false
@@ -139,6 +140,10 @@ test looks_like_pages {
   "45nnn3–5"       => false
   "2nd"            => false
   "4f orbitals"    => false
+}
+
+test "every dash or minus sign makes a range, and no other character does" {
+  for c in all_in("Assigned") { expect looks_like_pages("4{c}x") == dashes.has(c) }
 }
 
 fn looks_like_pages_with(figures: Str, text: Str) -> Bool {

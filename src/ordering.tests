@@ -1,3 +1,5 @@
+import /tests/chars { all_in }
+
 fn sort_in(terms: [Term], order: fn(Str) -> SortKey) -> List<FiledTerm> {
   sort(terms, keys_of(terms, order))
 }
@@ -65,19 +67,6 @@ test "an invisible character is ignored, even inside a number" {
   heading = each("M102, a bolt", "1,200", "1,2000")
   at = each(0..=heading.size)
   expect places("{heading[..at]}{invisible}{heading[at..]}") == places(heading)
-}
-
-// Each character of a class, which is named as in a regular expression.
-fn all_in(class: Str) -> List<Char> {
-  var found = List<Char>()
-  for ends in (unicode.property_ranges(class) else panic("no such class")).chunks(2) {
-    for code in ends[0]..=ends[1] {
-      if Char.of(u32(code)) is some(c) { found.push(c) }
-    }
-  }
-
-  expect not found.is_empty()
-  found
 }
 
 test "no letter's case matters" {

@@ -2,6 +2,7 @@
 
 import bookindex { Builder, Locator, Marks, Page, Shortening, Style, word_by_word }
 import unicode
+import ./chars { dashes }
 
 type FirstPage = Int where 1 <= it <= 3900
 type Length = Int where 0 <= it <= 99
@@ -69,9 +70,17 @@ fn line_of(term: [Str], pages: Pages, style: Style = Style {}) -> Text {
 
 // Whatever follows a comma, and is a page or a range of them, with any marks, is taken for pages.
 fn pages_read(line: Str, marks: Marks) -> List<Str> {
-  line.split_text(", ")
-    .list()[1..]
-    .filter(item => is_range(item.trim_chars("*").replace("–", "-"), marks))
+  line.split_text(", ").list()[1..].filter(item => is_range(plainly(item.trim_chars("*")), marks))
+}
+
+// A reader takes no notice of which dash a range has, or of the spaces around it.
+fn plainly(item: Str) -> Text {
+  var plain = ""
+  for c in item.chars {
+    plain.push_char(if dashes.has(c) { '-' } else { c })
+  }
+
+  plain.replace(" -", "-").replace("- ", "-")
 }
 
 fn from_to(first: Int, last: Int) -> List<Int> {
@@ -138,7 +147,12 @@ test "a line shows its own pages and no others, even if a subheading looks like 
 fn expect_own_pages(pages: Pages, decoy: Pages, style: Style) {
   recorded = line_of(["war"], pages, style).trim_prefix("war, ")
   lookalike = line_of(["war"], decoy, style).trim_prefix("war, ")
-  for subheading in [Text(lookalike), lookalike.replace("–", "-"), "{lookalike}, causes of"] {
+  for subheading in [
+    Text(lookalike),
+    lookalike.replace("–", "-"),
+    lookalike.replace("–", " — "),
+    "{lookalike}, causes of",
+  ] {
     terms: List<List<Str>> = [
       ["war", subheading],
       ["war", "at sea", subheading],
@@ -164,8 +178,8 @@ fn strings_of(pieces: [Str], most: Size) -> List<Text> {
 fn expect_colons_where_needed(subheadings: [Text], marks: Marks) {
   pages = Pages { is_front: false, first: 7, length: 0, is_main: false }
 
-  // One that ends with a space is trimmed into another of them.
-  for subheading in subheadings.filter(each => not each.ends_with(" ")) {
+  // One with a space to spare is tidied into another of them.
+  for subheading in subheadings.filter(each => each.words().list().join(" ") == each) {
     with_comma = "war, {subheading}, 7"
     expect line_of(["war", subheading], pages, Style { marks })
       == if pages_read(with_comma, marks) == ["7"] { with_comma } else { "war: {subheading}, 7" }
@@ -185,6 +199,11 @@ test "the same goes for a fold in a style that chooses its marks" {
   expect_colons_where_needed(subheadings, Marks(figures, tables))
 }
 
+test "the same goes for a range with any spaces around its dashes" {
+  subheadings = strings_of(["4", "x", "4nn3", "f", "fig", " ", "—", " − "], 5)
+  expect_colons_where_needed(subheadings, each(Marks(), Marks(figures: "fig")))
+}
+
 fn has_colon(subheading: Str) -> Bool {
   pages = Pages { is_front: false, first: 7, length: 0, is_main: false }
   line_of(["war", subheading], pages).starts_with("war: ")
@@ -193,8 +212,10 @@ fn has_colon(subheading: Str) -> Bool {
 test "subheadings that print alike are folded alike" {
   plain =
     each("11", "xii", "1,200-1,500", "4, origin", "4 July", "2,4-D", "ix-x t", "45nn3-5", "4 t")
-  for hyphen in ["\u{2010}", "\u{2011}", "\u{2012}"] {
-    expect has_colon(plain.replace("-", hyphen)) == has_colon(plain)
+  for dash in dashes {
+    for spaced in ["{dash}", " {dash}", "{dash} ", "\u{2009}{dash}\u{a0}", " \u{200e} {dash}"] {
+      expect has_colon(plain.replace("-", spaced)) == has_colon(plain)
+    }
   }
 
   for code in 0..0x10000 {
