@@ -1,7 +1,7 @@
 # Notes
 
 ## Open questions
-- May figures and tables share a mark, or use the notes' n? The ticket on marks allows any letters, but `12n` or a shared `12t` wouldn't say which kind was recorded, against rule 1. So those are refused, and so is a letter that's invisible.
+- Should a folded subheading get a colon if it only resembles pages in some other way? Two hyphens or a tilde for the dash (`1914--18`, `1914～18`) and styled letters for a mark or a numeral (`4ｆ`, `ⅹ`) fold with a comma, since the index never prints those and no ticket names them.
 
 ## Rules that must always hold
 1. Reading an entry's printed locators gives exactly the text pages, figures, tables and notes that I recorded for it. None is lost, added or turned into another kind, and no term that I recorded goes missing.
@@ -18,7 +18,7 @@
 12. In the built-in orders, a number sorts by its value whether or not it has thousands commas.
 13. Apart from its spacing, a heading looks in print as it did when I gave it. The one exception is a CJK compatibility ideograph, which prints as its ordinary form.
 14. Text and HTML have the same wording in every style.
-15. A style that chooses no marks prints exactly what it did before marks could be chosen.
+15. A style that chooses no marks has f and t, and being able to choose marks changes nothing that it prints.
 
 ## Other rules
 - Pages start at 1, and front matter ends by 3999, the last standard Roman numeral. A span that runs backwards is refused.
@@ -46,7 +46,7 @@
 - In those orders, a comma or an opening parenthesis sorts before a space, a hyphen or a slash counts as a space, and other punctuation, invisible characters and marks such as the ʿ of "ʿAbbasids" are ignored. Digits of any script count by their values.
 - In those orders, a comma is part of a number if a digit comes just before it and exactly three come just after it. So "1,000" ties with "1000", though they stay two entries. Every other comma divides, as in "2,4-D", "1,0000" and "1914, 1918".
 - In those orders, a point divides a number, since nothing tells a decimal from a version.
-- Folding works at every level, and joins headings with commas. If a folded subheading could be taken for pages, as `11`, `1914–18` or `x` could, it joins them with colons: `Apollo: 11, 42`. Digits with any commas between them count, alone or at either end of a range, but `1,200 rpm` and `2,4-D` don't. Invisible characters and the kind of hyphen make no difference to that.
+- Folding works at every level, and joins headings with commas. If a folded subheading could be taken for pages, as `11`, `1914–18` or `x` could, it joins them with colons: `Apollo: 11, 42`. Digits with any commas between them count, alone or at either end of a range, but `1,200 rpm` and `2,4-D` don't. Any dash, hyphen or minus sign makes a range there, with or without spaces around it, so `1914 – 18` counts but `4 – 6 mm` doesn't. Invisible characters make no difference to that.
 - A page with a mark, spaced as it would be printed, could be taken for pages too, alone or at either end of a range, even in an index with no marks. So `2n`, `4f–6`, `x t` and `45nn3–5` fold with colons, but `fit`, `4 t`, `4F`, `4ff` and `45nn3` don't. A note's number may have commas there, as a page's may.
 - The marks that a style chooses count for that too, in that style alone, however their accents are composed. So `4fig` folds with a colon where "fig" is a mark, in cross-references as well. `4f` and `4t` do in every style.
 - A lone subentry doesn't fold into a heading that has pages or pointers of its own.

@@ -138,7 +138,7 @@ pub fn looks_like_pages(text: Str, marks: Marks = usual_marks) -> Bool {
 
   // Joined notes have a dash of their own, so "45nn3–5" comes in two pieces.
   var needs_last_note = false
-  for piece in unicode.split_where(item, c => is_range_dash(c)) {
+  for piece in split_at_dashes(item) {
     if marks != usual_marks and not needs_last_note and is_marked_page(piece, marks) { continue }
     if not (if needs_last_note { is_number(piece) } else { looks_like_page(piece) }) {
       return false
@@ -150,8 +150,21 @@ pub fn looks_like_pages(text: Str, marks: Marks = usual_marks) -> Bool {
   not needs_last_note
 }
 
-// A hyphen, a no-break hyphen, a figure dash or an en dash.
-fn is_range_dash(c: Char) -> Bool { c is '-' | '\u{2010}'..='\u{2013}' }
+// Any spaces around a dash go with it.
+fn split_at_dashes(item: Str) -> List<Str> {
+  var pieces = unicode.split_where(item, c => is_range_dash(c))
+  for at in 1..pieces.size {
+    pieces[at - 1] = pieces[at - 1].trim_end()
+    pieces[at] = pieces[at].trim_start()
+  }
+
+  pieces
+}
+
+// Unicode's category of dashes and hyphens leaves out the swung dash and the minus signs.
+fn is_range_dash(c: Char) -> Bool {
+  unicode.category(c) == :dash_punctuation or c is '⁓' | '−' | '⁻' | '₋' | '˗' | '⁒' | '➖'
+}
 
 const mark_letters = ascii_set("ftn")
 
