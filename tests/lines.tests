@@ -122,6 +122,31 @@ test "a folded range isn't mistaken for pages, whatever its dash and spacing" {
   ]
 }
 
+test "a folded number in other digits isn't mistaken for pages" {
+  var builder = Builder()
+  builder.add(["Apollo", "１１"], :page(42))
+  builder.add(["orbitals", "４f"], :page(5))
+  builder.add(["verse", "११"], :page(6))
+  builder.add(["war", "１９１４–１８"], :page(7))
+  builder.add(["video", "３D"], :page(8))
+  builder.refer(["moon"], ["Apollo"])
+  expect lines(builder.build(word_by_word)) == [
+    "Apollo: １１, 42",
+    "moon. See Apollo: １１",
+    "orbitals: ４f, 5",
+    "verse: ११, 6",
+    "video, ３D, 8",
+    "war: １９１４–１８, 7",
+  ]
+}
+
+test "nor is one with the thousands comma that goes with those digits" {
+  var builder = Builder()
+  builder.add(["drill", "１，２００"], :page(7))
+  builder.add(["lathe", "١٬٢٠٠"], :page(8))
+  expect lines(builder.build(word_by_word)) == ["drill: １，２００, 7", "lathe: ١٬٢٠٠, 8"]
+}
+
 test "a heading that ends a sentence gets no second stop" {
   var builder = Builder()
   builder.add(["musicals"], :page(1))
