@@ -1,5 +1,5 @@
 import ./ranges { PageNumber }
-import /tests/chars { all_in, dashes }
+import /tests/chars { all_in, commas, dashes }
 
 fn body(first: PageNumber, last: PageNumber, shortening: Shortening) -> Text {
   label(Range { part: :body, first, last, is_main: false }, shortening)
@@ -144,6 +144,14 @@ test looks_like_pages {
 
 test "every dash or minus sign makes a range, and no other character does" {
   for c in all_in("Assigned") { expect looks_like_pages("4{c}x") == dashes.has(c) }
+}
+
+test "a number has digits of any script and commas between them, but no other characters" {
+  digits = Set.of(all_in("Nd"))
+  for c in all_in("Assigned").filter(c => not unicode.is_default_ignorable(c)) {
+    expect looks_like_pages("{c}n4") == digits.has(c)
+    expect looks_like_pages("4n4{c}4") == (digits.has(c) or commas.has(c) or dashes.has(c))
+  }
 }
 
 fn looks_like_pages_with(figures: Str, text: Str) -> Bool {

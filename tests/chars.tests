@@ -17,3 +17,6 @@ pub fn all_in(class: Str) -> List<Char> {
 
 // Unicode's own list leaves out the modifier, commercial and heavy minus signs.
 pub const dashes: List<Char> = all_in("Dash") + "˗⁒➖".char_list()
+
+// The usual one, the full-width one, the Arabic one and the Arabic thousands separator.
+pub const commas: List<Char> = ",，\u{60c}\u{66c}".char_list()

@@ -2,7 +2,7 @@
 
 import bookindex { Builder, Locator, Marks, Page, Shortening, Style, word_by_word }
 import unicode
-import ./chars { dashes }
+import ./chars { all_in, commas, dashes }
 
 type FirstPage = Int where 1 <= it <= 3900
 type Length = Int where 0 <= it <= 99
@@ -226,6 +226,38 @@ test "subheadings that print alike are folded alike" {
       for at in 0..=plain.size {
         expect has_colon("{plain[..at]}{c}{plain[at..]}") == has_colon(plain)
       }
+    }
+  }
+}
+
+test "a subheading is folded alike in the digits of any script, and with their commas" {
+  style = Style { marks: Marks(figures: "fig") }
+  pages = Pages { is_front: false, first: 7, length: 0, is_main: false }
+  plain = each(
+    "4",
+    "44",
+    "4,444",
+    "4–4",
+    "x – 4",
+    "4f",
+    "4fig",
+    "4n4",
+    "x nn4–4",
+    "*4t*",
+    "4, origin",
+    "4D",
+    "4 t",
+    "4nn4",
+    "4,4-D",
+    "4.4",
+    ",4",
+  )
+
+  joint = line_of(["war", plain], pages, style)[3..5]
+  for digit in all_in("Nd") {
+    for comma in commas {
+      subheading = plain.replace(",4", "{comma}4").replace("4", "{digit}")
+      expect line_of(["war", subheading], pages, style) == "war{joint}{subheading}, 7"
     }
   }
 }
