@@ -191,11 +191,15 @@ fn looks_like_mark(text: Str) -> Bool {
   (text.strip_prefix("nn") else text.strip_prefix("n")) is some(note) and is_number(note)
 }
 
-// Whether it's digits with any commas between them.
+// Whether it's digits of any script, with any commas between them.
 fn is_number(word: Str) -> Bool {
-  if word.is_empty() or word.starts_with(",") or word.ends_with(",") { return false }
-  word.bytes.all(c => c.is_digit() or c == ',')
+  not word.is_empty()
+    and word.chars.all(c => unicode.is_digit(c) or is_comma(c))
+    and unicode.trim_where(word, c => is_comma(c)).size == word.size
 }
+
+// Full-width and Arabic digits come with commas of their own.
+fn is_comma(c: Char) -> Bool { c is ',' | '，' | '\u{60c}' | '\u{66c}' }
 
 proof fn digits_only_grow(small: Int, large: Int) {
   require 0 <= small <= large
