@@ -32,3 +32,23 @@ test "so are a Hebrew mark and a heading with a direction control" {
   expect html_lines(builder.build(word_by_word), Style { marks: Marks(figures: "איור") })
     == ["pump, 12<i><bdi>איור</bdi></i>, 14, 20, 21<i>t</i>", "<bdi>valve\u{202e}</bdi>, 12"]
 }
+
+test "so is a heading whose only right-to-left character is a sign or a digit" {
+  // The rial sign, a Hebrew hyphen, and 11 in N'Ko digits.
+  heading = each("\u{fdfc}", "1914\u{5be}18", "\u{7c1}\u{7c1}")
+  var builder = Builder()
+  builder.add([heading], :span(12, 15))
+  expect html_lines(builder.build(word_by_word)) == ["<bdi>{heading}</bdi>, 12–15"]
+}
+
+test "half of an isolate in a heading gets its other half, so that it can't pair with the <bdi>" {
+  var builder = Builder()
+  builder.add(["a\u{2069}שלום"], :span(12, 15))
+  builder.add(["b\u{2067}שלום\u{2069}"], :span(12, 15))
+  builder.add(["שלום\u{2068}"], :span(12, 15))
+  expect html_lines(builder.build(word_by_word)) == [
+    "<bdi>a\u{2068}\u{2069}שלום</bdi>, 12–15",
+    "<bdi>b\u{2067}שלום\u{2069}</bdi>, 12–15",
+    "<bdi>שלום\u{2068}\u{2069}</bdi>, 12–15",
+  ]
+}
