@@ -47,7 +47,7 @@ const first_pages = [1, 6, 16, 96, 100, 106, 116, 321, 996, 1096, 12_996]
 const all_spellings: List<Text> = [
   "a", "b", "Acme Inc.", "etc.", "New", "new", "New York", "Newark", "New, Arthur", "éclair", "M3",
   "M12", "3D", "<&>", "11", "1,200", "950–1,200", "2,4-D", "Help!", "“‘Why?’”", "“Ode”", "(adj.)",
-  "4f", "4 t", "xii nn3–5", "4fig", "ix–x Tab", "1914 — 18", "4 – 6 mm", "１１", "३D",
+  "4f", "4 t", "xii nn3–5", "4fig", "ix–x Tab", "1914 — 18", "4 – 6 mm", "１１", "३D", "שלום",
 ]
 
 // Those that a reader could take for pages.
@@ -56,7 +56,7 @@ const page_like: List<Text> = ["11", "1,200", "950–1,200", "4f", "xii nn3–5"
 // Those that a reader could take for pages only if the style has this mark.
 const marked: List<(Text, Text)> = [("4fig", "fig"), ("ix–x Tab", "Tab")]
 
-const all_marks: List<Text> = ["f", "t", "fig", "Tab", "nn", "a\u{301}bra", "表"]
+const all_marks: List<Text> = ["f", "t", "fig", "Tab", "nn", "a\u{301}bra", "表", "شكل"]
 
 // Those that end a sentence.
 const sentences: List<Text> = ["Acme Inc.", "etc.", "Help!", "“‘Why?’”"]
