@@ -2,6 +2,7 @@
 
 import markup
 import unicode
+import ./direction { isolate }
 import ./marks { Marks, usual_marks }
 import ./numbering { Shortening }
 import ./outline { Entry, is_linked }
@@ -98,7 +99,7 @@ fn html_line(entries: [Entry], at: Size, style: Style) -> Html {
   proved require is_linked(entries)
 
   entry = entries[at]
-  var parts: List<Html> = ["{entry.heading}"]
+  var parts: List<Html> = [isolate(entry.heading)]
   for range in entry.ranges { parts.push(html_locator(range, style)) }
 
   for count, target in entry.references {
@@ -109,7 +110,7 @@ fn html_line(entries: [Entry], at: Size, style: Style) -> Html {
         "{full_stop(entry)} <em>{see_words(entries, at, style)}</em> "
       }
     )
-    parts.push("<a href=\"#{style.id_prefix}-{target}\">{full_name(entries, target)}</a>")
+    parts.push("<a href=\"#{style.id_prefix}-{target}\">{isolate(full_name(entries, target))}</a>")
   }
 
   "{parts}"
@@ -120,7 +121,7 @@ fn html_locator(range: Range, style: Style) -> Html {
   if range.kind is :figure | :table {
     label = numbering.label(range, style.shortening)
     mark = numbering.mark(range.kind, style.marks)
-    locator: Html = "{label}{numbering.gap(range)}<i>{mark}</i>"
+    locator: Html = "{label}{numbering.gap(range)}<i>{isolate(mark)}</i>"
     return if range.is_main { ", <strong>{locator}</strong>" } else { ", {locator}" }
   }
 

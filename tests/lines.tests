@@ -252,7 +252,10 @@ test "every character of a heading is printed, in text and in HTML" {
     chars = List.filled_by(256, at => Char.of(u32(block * 256 + at))).filter_map(c => c)
     if chars.any(c => unicode.is_printable(c)) {
       shown = chars.filter(c => unicode.category(c) != :control)
-      expect_to_print("a{shown.map(c => "{c}").join("")}")
+
+      // One block opens three isolates and closes one. direction.tests tries those left open.
+      closing = if shown.has('\u{2066}') { "\u{2069}\u{2069}" } else { "" }
+      expect_to_print("a{shown.map(c => "{c}").join("")}{closing}")
     }
   }
 }
