@@ -233,6 +233,29 @@ test "a fraction, or a raised or lowered digit, prints as it was given" {
   expect lines(builder.build(word_by_word)) == ["½ inch, 9", "CO₂, 1", "CO2, 3", "m², 5", "m2, 7"]
 }
 
+// Records each heading on page 1, and returns each letter with the headings under it.
+fn filed(headings: [Str]) -> List<Text> {
+  var builder = Builder()
+  for heading in headings { builder.add([heading], :page(1)) }
+  parts = in_each_order(builder).text().split_text("\n\n").map(part => Text(part))
+  parts.map(part => {
+    "{part.lines()[0]}: {part.lines()[1..].map(line => line.trim_suffix(", 1")).join("; ")}"
+  })
+}
+
+test "subscripts go by their values" {
+  headings = [
+    "vitamin B₁₂", "vitamin B₂", "vitamin B₆", "vitamin B2", "vitamin C", "C₁₀H₈", "C₂H₆", "C₂H₁₀",
+  ]
+  expect filed(headings)
+    == ["C: C₂H₆; C₂H₁₀; C₁₀H₈", "V: vitamin B₂; vitamin B₆; vitamin B₁₂; vitamin B2; vitamin C"]
+}
+
+test "superscripts go by their values, before subscripts, other signs and digits" {
+  expect filed(["¹⁴C", "³H", "²³⁵U", "½ inch", "10²", "11", "x¹⁰", "x²", "x¹", "x₁", "x1"])
+    == ["Symbols: ³H; ¹⁴C; ²³⁵U; ½ inch", "0–9: 10²; 11", "X: x¹; x²; x¹⁰; x₁; x1"]
+}
+
 // src/terms.tests checks the tidying, and this checks the rest of the way into print.
 fn expect_to_print(heading: Str) {
   var builder = Builder()
