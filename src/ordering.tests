@@ -107,6 +107,44 @@ test "any two numbers go by their values, with or without commas" (a: Size, b: S
   }
 }
 
+// In sorting order.
+const digit_sets: List<Text> = ["⁰¹²³⁴⁵⁶⁷⁸⁹", "₀₁₂₃₄₅₆₇₈₉", "0123456789"]
+
+fn written_in(set: Size, digits: Str) -> Text {
+  digits.bytes.map(digit => "{digit_sets[set].char_list()[digit - '0']}").join("")
+}
+
+test "any two numbers go by whether they're raised or lowered, and then by value" (a: u64, b: u64) {
+  for (before, after) in [("", ""), ("C", "H₂"), ("x ", " 9"), ("½", "½"), ("7.", ", ⁷")] {
+    for first in 0..3 {
+      for second in 0..3 {
+        left = places("{before}{written_in(first, "{a}")}{after}")
+        right = places("{before}{written_in(second, "0{b}")}{after}")
+        is_less = (first, a) < (second, b)
+        expect (left.0.key < right.0.key, left.1.key < right.1.key) == (is_less, is_less)
+        expect (left == right) == (first == second and a == b)
+      }
+    }
+  }
+}
+
+test "a raised or lowered number comes after a gap, and before any other sign, digit or letter" {
+  number = written_in(each(0, 1), each("0", "1", "99999"))
+  expect word_by_word("{number}a").letter == "Symbols"
+  expect is_in_order(["x", "x, z", "x z", "x{number}"], word_by_word)
+  key = word_by_word("x{number}z").key
+  for c in all_in("N") + ['a', '\u{e000}'] {
+    if not digit_sets[..2].any(set => set.contains("{c}")) { expect key < word_by_word("x{c}").key }
+  }
+}
+
+test "a number ends where its digits are raised or lowered, or at a gap, a comma or a point" {
+  headings = ["x¹", "x¹,⁰⁰⁰", "x¹ ⁹", "x¹.⁸", "x¹₂", "x¹0", "x²", "x₁²", "x₂", "x1²", "x1₂", "x2"]
+  expect is_in_order(headings, word_by_word)
+  expect is_in_order(["x¹ ⁹", "x²"], letter_by_letter)
+  expect places("x¹\u{200e}²") == places("x¹²")
+}
+
 // A parenthesis divides just as a comma does, and is never part of a number.
 test "a comma divides unless it has a digit before it and exactly three after it" {
   before = each("", "a", "1", "12", "123", "1234", "1 ", "1.", "1,", "1,234", "1,23", "½")
