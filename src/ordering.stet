@@ -175,14 +175,30 @@ table Gap   | mark: Str {
 // What comes before a sign in a key, to put it after the gaps and before any digit or letter.
 const sign_mark = "!"
 
+// What comes before a number in a key. A raised or lowered one is a sign, and no other sign has a
+// digit after its mark, so these two come first.
+table Digits  | mark: Str {
+  superscript | "!0"
+  subscript   | "!1"
+  ordinary    | ""
+}
+
 pub fn word_by_word(heading: Str) -> SortKey { alphabetize(heading, between_words: :space) }
 
 pub fn letter_by_letter(heading: Str) -> SortKey { alphabetize(heading, between_words: :nothing) }
 
 fn alphabetize(heading: Str, between_words: Gap) -> SortKey {
   var key = "", gap = Gap.nothing
-  for run in without_thousands_commas(plain_chars(heading)).chunks_by(c => c.is_digit()) {
-    for c in if run[0].is_digit() { number_key(run) } else { copy run } {
+  for run in without_thousands_commas(plain_chars(heading)).chunks_by(c => kind_of_digit(c)) {
+    if kind_of_digit(run[0]) is some(kind) {
+      if not key.is_empty() { key.add(gap.mark) }
+      key.add(kind.mark)
+      for c in number_key(run) { key.push_char(c) }
+      gap = :nothing
+      continue
+    }
+
+    for c in run {
       if c is ',' | '(' {
         gap = :qualifier
       } else if divides_words(c) {
@@ -212,10 +228,17 @@ fn is_accent(c: Char) -> Bool {
   unicode.script(c) == :inherited or c is '\u{2b9}'..='\u{2ff}'
 }
 
-// Whether it's no part of a word or a number, like "½", "₂" or a font's own glyph.
+table kind_of_digit(c: Char) -> Digits? {
+  '0'..='9'                             => :ordinary
+  '⁰' or '¹' or '²' or '³' or '⁴'..='⁹' => :superscript
+  '₀'..='₉'                             => :subscript
+  else                                  => none
+}
+
+// Whether it's no part of a word, like "½" or a font's own glyph.
 fn is_sign(c: Char, is_first: Bool) -> Bool {
   if unicode.category(c) is :nonspacing_mark | :spacing_mark { return is_first }
-  not c.is_digit() and not unicode.is_letter(c)
+  not unicode.is_letter(c)
 }
 
 fn divides_words(c: Char) -> Bool {
@@ -241,9 +264,16 @@ fn is_thousands_comma(chars: [Char], at: Size) -> Bool {
 fn has_digit(chars: [Char], at: Int) -> Bool { chars.get(at) is some(c) and c.is_digit() }
 
 // Puts a 1 for each digit and then a 0 in front of a number, so that a shorter one sorts first.
-fn number_key(digits: [Char]) -> List<Char> {
+fn number_key(run: [Char]) -> List<Char> {
+  digits = run.map(c => if c.is_digit() { c } else { compatibility_form(c) })
   significant = digits[(digits.find_where(c => c != '0') else digits.size)..]
   List.filled(significant.size, Char('1')) + ['0'] + significant
+}
+
+// Returns the plain character that Unicode says this is a styled form of, as "2" is for "²", or
+// else the character itself.
+fn compatibility_form(c: Char) -> Char {
+  if unicode.nfkc("{c}").char_list() is [plain] { plain } else { c }
 }
 
 fn letter_heading(key: Str) -> Text {
