@@ -256,6 +256,23 @@ test "superscripts go by their values, before subscripts, other signs and digits
     == ["Symbols: ³H; ¹⁴C; ²³⁵U; ½ inch", "0–9: 10²; 11", "X: x¹; x²; x¹⁰; x₁; x1"]
 }
 
+test "a styled letter is filed as its plain one, and prints as it was given" {
+  headings = [
+    "ℓ-adic numbers", "lemma", "𝔽", "field", "R", "ℝ", "radius", "ª", "Nº 5", "No 6", "zero",
+    "α-helix",
+  ]
+
+  expect filed(headings) == [
+    "A: ª",
+    "F: 𝔽; field",
+    "L: ℓ-adic numbers; lemma",
+    "N: Nº 5; No 6",
+    "R: R; ℝ; radius",
+    "Z: zero",
+    "\u{391}: α-helix",
+  ]
+}
+
 // src/terms.tests checks the tidying, and this checks the rest of the way into print.
 fn expect_to_print(heading: Str) {
   var builder = Builder()
