@@ -81,6 +81,26 @@ test "no accent matters, whether it's on a letter or beside one" {
   for c in on + "ʹ\u{02ba}ʻʼʽʾʿˈˌː".char_list() { expect places("{c}ab{c}c") == places("abc") }
 }
 
+fn is_styled_a_to_z(c: Char) -> Bool { unicode.nfkd("{c}").bytes is [only] and only.is_letter() }
+
+test "every styled form of A to Z counts as that letter, anywhere in a heading" {
+  for c in all_in("L").filter(c => is_styled_a_to_z(c)) {
+    for shape in ["_", "_ b", "a_c", "a _", "1_2", "(__)", "_\u{301}", "é_²"] {
+      expect places(shape.replace("_", "{c}")) == places(shape.replace("_", unicode.nfkd("{c}")))
+    }
+  }
+}
+
+test "other styled characters keep their places" {
+  for c in all_in(each("N", "S")).filter(c => is_styled_a_to_z(c)) {
+    expect word_by_word("{c}").letter == "Symbols"
+  }
+
+  for c in "ℏℵ𝛼ᵊ𝚤ｶ".chars {
+    expect word_by_word("{c}") == SortKey { letter: "{c}", key: "{c}" }
+  }
+}
+
 test "a digit of any script has its value" {
   for c in all_in("Nd") {
     value = unicode.digit_value(c) else panic("not a digit")
