@@ -47,6 +47,7 @@
 - Letters come in the order of their first keys, and each is listed once.
 - The built-in orders start with "Symbols", for headings that have no letter or digit or that start with a sign such as ½ or ³. Then come those that start with a digit, under "0–9". Inside a heading, such a sign sorts before the digits, so "CO₂" is before "coal".
 - In those orders, a comma or an opening parenthesis sorts before a space, a hyphen or a slash counts as a space, and other punctuation, invisible characters and marks such as the ʿ of "ʿAbbasids" are ignored. Digits of any script count by their values.
+- In those orders, a letter whose Unicode compatibility form is one of A to Z, in either case, counts as that letter anywhere in a heading, as ℝ, ℓ, º and ˢ do. "ℝ" and "R" tie, but stay two entries. Signs such as Ⅹ and ⓐ aren't letters.
 - In those orders, a comma is part of a number if a digit comes just before it and exactly three come just after it. So "1,000" ties with "1000", though they stay two entries. Every other comma divides, as in "2,4-D", "1,0000" and "1914, 1918".
 - In those orders, a run of superscript digits, or of subscript digits, is one number, and sorts by value among its own kind. Superscripts come before subscripts, and both before other signs: x¹, x², x¹⁰, x₁, x½, x1. A comma always divides such a number.
 - In those orders, a point divides a number, since nothing tells a decimal from a version.

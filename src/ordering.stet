@@ -215,12 +215,21 @@ fn alphabetize(heading: Str, between_words: Gap) -> SortKey {
   SortKey { letter: letter_heading(key), key }
 }
 
-// Returns a heading in one case, with ASCII digits, and with no accents or invisible characters,
-// which would split a number. On its own, text_search.fold only knows the commoner characters.
+// Returns a heading in one case, with ASCII digits and unstyled letters, and with no accents or
+// invisible characters, which would split a number. On its own, text_search.fold only knows the
+// commoner characters.
 fn plain_chars(heading: Str) -> List<Char> {
   text_search.fold(unicode.fold_simple(heading)).chars
+    .map(c => unstyled(c))
     .filter(c => not unicode.is_default_ignorable(c) and not is_accent(c))
     .map(c => if unicode.digit_value(c) is some(value) { Char("0123456789"[value]) } else { c })
+}
+
+// Returns a to z for a letter such as "ℝ" or "ª", and any other character as it is.
+fn unstyled(c: Char) -> Char {
+  if c < '\u{80}' or unicode.script(c) is not (:latin | :common) { return c }
+  plain = compatibility_form(c).lower_ascii()
+  if unicode.is_letter(c) and plain is 'a'..='z' { plain } else { c }
 }
 
 // A mark that goes on a letter of any script, or one that stands beside it, as in "Qurʾan".
