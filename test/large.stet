@@ -78,6 +78,22 @@ fn long_headings() {
   }
 }
 
+fn other_scripts() {
+  var builder = Builder()
+  for count in 1..=50_000 {
+    builder.add_figure(["ℝ{count} שלום x²₁", "１ − {count}"], :page(count))
+    builder.refer(["see {count}"], ["ℝ{count} שלום x²₁"])
+  }
+
+  long_range = "{"१ — ".repeat(250_000)}१"
+  builder.add(["{"ℓ²".repeat(100_000)}{"₉\u{2067}".repeat(250_000)}", long_range], :page(1))
+  printed = builder.build(word_by_word).html(Style { marks: Marks(figures: "איור") }).into_text()
+  if printed.count(": ") != 100_001 { panic("a range in other digits was folded wrongly") }
+  if printed.count("<bdi>") != 150_001 or printed.count("\u{2069}") != 250_000 {
+    panic("right-to-left text was isolated wrongly")
+  }
+}
+
 fn main() {
   many_entries()
   many_notes()
@@ -85,4 +101,5 @@ fn main() {
   long_chain()
   deep_term()
   long_headings()
+  other_scripts()
 }
