@@ -52,7 +52,7 @@ A term is a heading, followed by a subheading for each level of subentry.
 | `builder.refer(from, to)` | Adds a pointer. It prints as "See", or as "See also" if its entry has pages or subentries. |
 | `builder.build(order)` | Returns the `Index`. It fails with a `PointerError` that lists the pointers whose targets are missing, or else those that only lead round in a circle. |
 | `index.text(style)` | Returns text, with main discussions between asterisks. |
-| `index.html(style)` | Returns `Html`: a `<div class="index">` of sections and nested lists, with main discussions in `<strong>`, the marks of figures and tables in `<i>`, and cross-references as links. |
+| `index.html(style)` | Returns `Html`: a `<div class="index">` of sections and nested lists, with main discussions in `<strong>`, the marks of figures and tables in `<i>`, and cross-references as links. A heading, a cross-reference's name or a mark is in `<bdi>` if it has right-to-left text or a direction control, so that it can't turn round the pages beside it. |
 | `index.entries` | Has the entries as data, for a format of your own. Each of an entry's `ranges` has a `kind`: `:text`, `:figure`, `:table`, `:unnumbered_note` or `:notes(first, last)`, whose numbers are the same for a single note. Its `heading` is folded as for the marks f and t. |
 
 The style is optional. Its `see` and `see_also` change those words, `marks` [changes f and t](#choosing-the-marks), and `id_prefix` keeps two indexes on one web page apart. Its `shortening` is one of these, and Roman numerals and note numbers are never shortened.
@@ -112,7 +112,7 @@ A mark is letters of any script and case, with their accents, and it prints as y
 A folded subheading that looks like a page with one of your marks gets a colon in that style, as in `orbitals: 4fig, 5`.
 
 ## Sort orders
-`word_by_word` puts "New York" before "Newark", and `letter_by_letter` puts it after. Both ignore case, accents and most punctuation, and put "M3" before "M12" and "950" before "1,200". For another alphabet or rule, pass any function that gives a heading its letter and a key to sort by:
+`word_by_word` puts "New York" before "Newark", and `letter_by_letter` puts it after. Both ignore case, accents and most punctuation, and put "M3" before "M12", "950" before "1,200" and "B₂" before "B₁₂". A styled letter such as ℝ or ℓ counts as its plain one. For another alphabet or rule, pass any function that gives a heading its letter and a key to sort by:
 
 ```stet
 import books/bookindex { SortKey, word_by_word }
@@ -124,6 +124,10 @@ expect without_article("The Hague") == SortKey { letter: "H", key: "hague" }
 
 ## Limits
 - A point divides a number, as in a version, so "1.5 mm" sorts before "1.25 mm". Give decimals the same number of places, as in "1.50 mm", or pass your own order.
+- Fractions aren't in order of value, so "1/2 inch" sorts before "1/4 inch", and "1¾ inch" before "1⅛ inch". Write them as decimals with the same number of places, as in "0.50 inch" and "0.25 inch", or pass your own order.
+- Greek letters are filed after Z, so "α-helix" is under a Greek Α that looks like a second A. Spell the letter out, as in "alpha-helix", or pass an order that does, such as `heading => word_by_word(heading.replace("α", "alpha"))`.
+- Plain text can't know the direction of its page, so on a left-to-right one, a Hebrew or Arabic heading or mark can turn round the pages after it. Use the HTML. Or else put U+2068 before such a heading and U+2069 after it, wherever you record it or point to it, and choose left-to-right marks.
+- The stop before "See" is only left out after ".", "?" or "!", and any of the closing quotation marks ”, ’, », " and ' straight after that. So other endings get one too many, as in `„Warum?“. See`, `« Pourquoi ? ». See` and `なぜ？. See`. End the heading in one of the listed ways, or replace `？. See` with `？ See`, for instance, in the printed text.
 - A folded entry may print like another heading: `["bread", "rye"]` and `["bread, rye"]` are two entries that can both say `bread, rye`. Record both the same way if they're one term, and otherwise reword one.
 - A heading that ends with a number prints as you gave it, so "Paris, 1919" on page 4 gives `Paris, 1919, 4`. The same goes for a mark, as in "orbitals, 4f". Write "Paris (1919)", or make the end a subheading.
 - Spellings that differ by an apostrophe, a hyphen, a ligature or a direction mark are different terms, as "O'Brien" and "O’Brien" are. Choose one spelling, and convert the others before you record them or point to them.
@@ -163,11 +167,12 @@ It's also proved that the package's own code doesn't panic, and that its loops e
 
 ## What's only tested
 - Tidying a term's spelling, which decides whether two spellings are one term, and that it doesn't change what a heading shows. That's tried on every character, by Unicode's rule for which spellings look the same.
-- Telling which folded subheadings could be taken for pages, figures, tables or notes, with the usual marks or the style's, and so get a colon, as in `Apollo: 11, 42` and `orbitals: 4f, 5`.
-- The keys and letters that the two built-in orders give, including that numbers go by their values with or without thousands commas.
+- Telling which folded subheadings could be taken for pages, figures, tables or notes, with the usual marks or the style's, and so get a colon, as in `Apollo: 11, 42` and `orbitals: 4f, 5`. That's tried with every dash, and with the digits of every script.
+- The keys and letters that the two built-in orders give, including that numbers go by their values with or without thousands commas, that superscripts and subscripts do too, and that each styled form of A to Z counts as that letter.
+- That right-to-left text in HTML is isolated from the pages beside it. The tests read the markup, and don't run a browser.
 - Which error a refusal gives, and which pointers or mark it names.
 - Printing the marks, the note numbers, and the asterisks or bold type. So the entries are proved to have just what was recorded, but that a printed line reads back as that is tested.
 - Each convention's choice of digits, and Roman numerals.
 - Laying the entries out as text and HTML, including the stop before "See", the names in cross-references and where links lead. So it's tested that the two have the same wording in every style, and that a style with no marks prints f and t.
 
-tests/model.tests compares whole indexes with a plain indexer's, in several orders and styles, with and without chosen marks, and follows each link in their HTML. tests/read_back.tests reads the pages, figures, tables and notes back from printed lines, and tests/lines.tests reads back the headings and the stops. test/large.stet indexes 500,000 occurrences in the text, and as many in figures, tables and notes, in about a second. test/as_a_user.sh adds the package to a new program, checks that it isn't warned of guards or loops, and releases that program.
+tests/model.tests compares whole indexes with a plain indexer's, in several orders and styles, with and without chosen marks, and follows each link in their HTML. tests/read_back.tests reads the pages, figures, tables and notes back from printed lines, tests/lines.tests reads back the headings and the stops, and tests/direction.tests tries each character for whether it's isolated. test/large.stet indexes 500,000 occurrences in the text, and as many in figures, tables and notes, in a second or two. test/as_a_user.sh adds the package to a new program, checks that it isn't warned of guards or loops, and releases that program.
