@@ -49,7 +49,7 @@
 - In those orders, a comma or an opening parenthesis sorts before a space, a hyphen or a slash counts as a space, and other punctuation, invisible characters and marks such as the ʿ of "ʿAbbasids" are ignored. Digits of any script count by their values.
 - In those orders, a letter whose Unicode compatibility form is one of A to Z, in either case, counts as that letter anywhere in a heading, as ℝ, ℓ, º and ˢ do. "ℝ" and "R" tie, but stay two entries. Signs such as Ⅹ and ⓐ aren't letters.
 - In those orders, a comma is part of a number if a digit comes just before it and exactly three come just after it. So "1,000" ties with "1000", though they stay two entries. Every other comma divides, as in "2,4-D", "1,0000" and "1914, 1918".
-- In those orders, a run of superscript digits, or of subscript digits, is one number, and sorts by value among its own kind. Superscripts come before subscripts, and both before other signs: x¹, x², x¹⁰, x₁, x½, x1. A comma always divides such a number.
+- In those orders, a run of superscript digits, or of subscript digits, is one number, and sorts by value among its own kind. Superscripts come before subscripts, and both before other signs: x¹, x², x¹⁰, x₁, x½, x1. It may have thousands commas, between digits of its own kind.
 - In those orders, a point divides a number, since nothing tells a decimal from a version.
 - Folding works at every level, and joins headings with commas. If a folded subheading could be taken for pages, as `11`, `1914–18` or `x` could, it joins them with colons: `Apollo: 11, 42`. Digits of any script or width count, with any commas between them, even full-width or Arabic ones, alone or at either end of a range. `1,200 rpm`, `2,4-D` and `²` don't. Any dash, hyphen or minus sign makes a range there, with or without spaces around it, so `1914 – 18` counts but `4 – 6 mm` doesn't. Invisible characters make no difference to that.
 - A page with a mark, spaced as it would be printed, could be taken for pages too, alone or at either end of a range, even in an index with no marks. So `2n`, `4f–6`, `x t` and `45nn3–5` fold with colons, but `fit`, `4 t`, `4F`, `4ff` and `45nn3` don't. A note's number may have commas there, as a page's may.

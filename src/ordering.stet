@@ -263,14 +263,15 @@ fn without_thousands_commas(chars: [Char]) -> List<Char> {
   kept
 }
 
-// Whether it's a comma with a digit just before it, and exactly three just after it.
+// Whether it's a comma with a digit just before it, and exactly three of that kind just after it.
 fn is_thousands_comma(chars: [Char], at: Size) -> Bool {
   chars.get(at) == ','
-    and [-1, 1, 2, 3].all(step => has_digit(chars, at + step))
-    and not has_digit(chars, at + 4)
+    and digit_at(chars, at - 1) is some(kind)
+    and [1, 2, 3].all(step => digit_at(chars, at + step) == kind)
+    and digit_at(chars, at + 4) != kind
 }
 
-fn has_digit(chars: [Char], at: Int) -> Bool { chars.get(at) is some(c) and c.is_digit() }
+fn digit_at(chars: [Char], at: Int) -> Digits? { kind_of_digit(try chars.get(at)) }
 
 // Puts a 1 for each digit and then a 0 in front of a number, so that a shorter one sorts first.
 fn number_key(run: [Char]) -> List<Char> {

@@ -158,8 +158,17 @@ test "a raised or lowered number comes after a gap, and before any other sign, d
   }
 }
 
+test "a thousands comma is part of a number only if the digits around it are of one kind" {
+  first = each(0..3)
+  second = each(0..3)
+  digits = "05678"[..each(1..=5)]
+  (before, after) = (written_in(first, "12"), written_in(second, digits))
+  is_joined = first == second and digits.size == 3
+  expect places("x{before},{after}") == places("x{before}{if is_joined { "" } else { "(" }}{after}")
+}
+
 test "a number ends where its digits are raised or lowered, or at a gap, a comma or a point" {
-  headings = ["x¹", "x¹,⁰⁰⁰", "x¹ ⁹", "x¹.⁸", "x¹₂", "x¹0", "x²", "x₁²", "x₂", "x1²", "x1₂", "x2"]
+  headings = ["x¹", "x¹,⁰⁰", "x¹ ⁹", "x¹.⁸", "x¹₂", "x¹0", "x²", "x₁²", "x₂", "x1²", "x1₂", "x2"]
   expect is_in_order(headings, word_by_word)
   expect is_in_order(["x¹ ⁹", "x²"], letter_by_letter)
   expect places("x¹\u{200e}²") == places("x¹²")
