@@ -1,9 +1,5 @@
 # Notes
 
-## Open questions
-- Is it right that HTML does two things more than the ticket on right-to-left text says? Rule 16 would break without them, so they're done only for these headings. One with a right-to-left sign or digit but no such letter, such as the rial sign, gets a `<bdi>` too. One with half of an isolate (U+2066 to U+2069) gets the other half, which is invisible, inside its `<bdi>`.
-- Should a folded subheading get a colon if it only resembles pages in some other way? Two hyphens or a tilde for the dash (`1914--18`, `1914～18`) and styled letters for a mark or a numeral (`4ｆ`, `ⅹ`) fold with a comma, since the index never prints those and no ticket names them.
-
 ## Rules that must always hold
 1. Reading an entry's printed locators gives exactly the text pages, figures, tables and notes that I recorded for it. None is lost, added or turned into another kind, and no term that I recorded goes missing.
 2. Each of those is marked as a main discussion exactly if I marked it.
@@ -19,8 +15,7 @@
 12. In the built-in orders, a number sorts by its value whether or not it has thousands commas.
 13. Apart from its spacing, a heading looks in print as it did when I gave it. The one exception is a CJK compatibility ideograph, which prints as its ordinary form.
 14. Text and HTML have the same wording in every style.
-15. A style that chooses no marks has f and t, and being able to choose marks changes nothing that it prints.
-16. In HTML, a right-to-left heading or mark doesn't change the order in which the pages beside it are shown.
+15. In HTML, a right-to-left heading or mark doesn't change the order in which the pages beside it are shown.
 
 ## Other rules
 - Pages start at 1, and front matter ends by 3999, the last standard Roman numeral. A span that runs backwards is refused.
@@ -33,7 +28,7 @@
 - Notes on one page with consecutive numbers join, even two, unless only one of them is main. Notes never join across pages, and an unnumbered note joins nothing.
 - A mark comes once, after the page or range, and after a space if that's in Roman numerals: `12–14f`, `ix–x t`, `45n`, `xii n3`, `45nn3–5`. Note numbers are never shortened.
 - A main discussion's asterisks or bold type enclose its mark. In HTML, a figure's or a table's mark is in `<i>`, and notes are upright.
-- In HTML, an entry's whole printed heading, a cross-reference's whole name or a mark is in `<bdi>` if it has a right-to-left letter, sign or digit, or one of Unicode's direction controls. The `<bdi>` goes inside a link or `<i>`. Arabic digits, the Arabic comma and vowel points aren't enough, since they don't turn pages round. Letter headings and the words for "See" never get one.
+- In HTML, an entry's whole printed heading, a cross-reference's whole name or a mark is in `<bdi>` if it has a right-to-left letter, sign or digit, or one of Unicode's direction controls. The `<bdi>` goes inside a link or `<i>`. Arabic digits, the Arabic comma and vowel points aren't enough, since they don't turn pages round. Letter headings and the words for "See" never get one. Half of an isolate (U+2066 to U+2069) gets its invisible other half, inside the `<bdi>`.
 - A style may choose the mark for figures, for tables or for both, and one that isn't chosen stays f or t. A mark prints just as it was given. Merging, shortening and the order of a list don't depend on it.
 - A mark is letters of any script and case, with any accents or vowel signs after them. One that's empty or has anything else is refused, with an error that names it. That includes an enclosing sign, and any invisible character, such as a joiner, a variation selector or a Hangul filler.
 - The mark n is refused, and so is one mark for both figures and tables, even if one of the two wasn't chosen. Marks that only differ in how their accents are composed are the same. Case tells marks apart, f and t may be swapped, and nn is allowed, since a note never prints as a bare `45nn`.
@@ -51,7 +46,7 @@
 - In those orders, a comma is part of a number if a digit comes just before it and exactly three come just after it. So "1,000" ties with "1000", though they stay two entries. Every other comma divides, as in "2,4-D", "1,0000" and "1914, 1918".
 - In those orders, a run of superscript digits, or of subscript digits, is one number, and sorts by value among its own kind. Superscripts come before subscripts, and both before other signs: x¹, x², x¹⁰, x₁, x½, x1. It may have thousands commas, between digits of its own kind.
 - In those orders, a point divides a number, since nothing tells a decimal from a version.
-- Folding works at every level, and joins headings with commas. If a folded subheading could be taken for pages, as `11`, `1914–18` or `x` could, it joins them with colons: `Apollo: 11, 42`. Digits of any script or width count, with any commas between them, even full-width or Arabic ones, alone or at either end of a range. `1,200 rpm`, `2,4-D` and `²` don't. Any dash, hyphen or minus sign makes a range there, with or without spaces around it, so `1914 – 18` counts but `4 – 6 mm` doesn't. Invisible characters make no difference to that.
+- Folding works at every level, and joins headings with commas. If a folded subheading could be taken for pages, as `11`, `1914–18` or `x` could, it joins them with colons: `Apollo: 11, 42`. Digits of any script or width count, with any commas between them, even full-width or Arabic ones, alone or at either end of a range. `1,200 rpm`, `2,4-D` and `²` don't. Any dash, hyphen or minus sign makes a range there, with or without spaces around it, so `1914 – 18` counts but `4 – 6 mm` doesn't. Invisible characters make no difference to that. Other lookalikes fold with a comma, such as `1914--18`, `1914～18`, `4ｆ` and `ⅹ`.
 - A page with a mark, spaced as it would be printed, could be taken for pages too, alone or at either end of a range, even in an index with no marks. So `2n`, `4f–6`, `x t` and `45nn3–5` fold with colons, but `fit`, `4 t`, `4F`, `4ff` and `45nn3` don't. A note's number may have commas there, as a page's may.
 - The marks that a style chooses count for that too, in that style alone, however their accents are composed. So `4fig` folds with a colon where "fig" is a mark, in cross-references as well. `4f` and `4t` do in every style.
 - A lone subentry doesn't fold into a heading that has pages or pointers of its own.
