@@ -136,3 +136,23 @@ test refusal {
   ["a", " "], :page(1)     => `the term ["a", ""] has a blank heading`
   ["a\u{1b}"], :page(1)    => `the term ["a\x1b"] has a control character`
 }
+
+test "a call with several faults is refused for the first" {
+  var builder = Builder()
+  expect builder.add_note([" "], :page(0), 0) fails TermError.blank_heading(_)
+  expect builder.add_note(["pump"], :page(0), 0) fails PageError.below_one(0)
+  expect builder.add_figure(["pump"], :span(0, -1)) fails PageError.below_one(0)
+  expect builder.add_table(["pump"], :front_span(4001, 4000)) fails PageError.backwards(4001, 4000)
+  expect Marks(figures: "n", tables: "tab.") fails MarkError.used_for_notes("n")
+}
+
+test "an index stays as it was built when its builder records more" {
+  var builder = Builder()
+  builder.add(["bread", "rye"], :page(4))
+  first = builder.build(word_by_word)
+  builder.add(["bread", "rye"], :page(5))
+  builder.add(["bread", "spelt"], :page(6))
+  second = builder.build(word_by_word)
+  expect first.text() == "B\nbread, rye, 4\n"
+  expect second.text() == "B\nbread\n  rye, 4–5\n  spelt, 6\n"
+}

@@ -56,6 +56,17 @@ test "half of an isolate in a heading gets its other half, so that it can't pair
   ]
 }
 
+test "a letter heading and the word for See aren't isolated, even in Hebrew" {
+  var builder = Builder()
+  builder.add(["שלום"], :page(3))
+  builder.refer(["calm"], ["שלום"])
+  index = builder.build(word_by_word)
+  style = Style { see: "ראה" }
+  expect index.html(style).text().contains("<h2>ש</h2>")
+  expect html_lines(index, style)
+    == [`calm. <em>ראה</em> <a href="#index-1"><bdi>שלום</bdi></a>`, "<bdi>שלום</bdi>, 3"]
+}
+
 const right_to_left_scripts = """
   Adlm Arab Armi Avst Chrs Cprt Elym Gara Hatr Hebr Hung Khar Lydi Mand Mani Mend Merc Mero Narb
   Nbat Nkoo Orkh Ougr Palm Phli Phlp Phnx Prti Rohg Samr Sarb Sidt Sogd Sogo Syrc Thaa Yezi

@@ -147,6 +147,16 @@ test "nor is one with the thousands comma that goes with those digits" {
   expect lines(builder.build(word_by_word)) == ["drill: １，２００, 7", "lathe: ١٬٢٠٠, 8"]
 }
 
+test "a subheading that only resembles pages in some other way folds with a comma" {
+  var builder = Builder()
+  builder.add(["axis", "\u{2179}"], :page(5))
+  builder.add(["orbitals", "4\u{ff46}"], :page(5))
+  builder.add(["truce", "1914\u{ff5e}18"], :page(5))
+  builder.add(["war", "1914--18"], :page(5))
+  expect lines(builder.build(word_by_word))
+    == ["axis, ⅹ, 5", "orbitals, 4ｆ, 5", "truce, 1914～18, 5", "war, 1914--18, 5"]
+}
+
 test "a heading that ends a sentence gets no second stop" {
   var builder = Builder()
   builder.add(["musicals"], :page(1))
@@ -271,6 +281,13 @@ test "a styled letter is filed as its plain one, and prints as it was given" {
     "Z: zero",
     "\u{391}: α-helix",
   ]
+}
+
+test "README.md's order for spelling out α files it under the Latin A" {
+  var builder = Builder()
+  for heading in ["amylase", "α-helix", "algae"] { builder.add([heading], :page(1)) }
+  index = builder.build(heading => word_by_word(heading.replace("α", "alpha")))
+  expect index.text() == "A\nalgae, 1\nα-helix, 1\namylase, 1\n"
 }
 
 // src/terms.tests checks the tidying, and this checks the rest of the way into print.

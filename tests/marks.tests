@@ -114,6 +114,21 @@ test "a folded subheading isn't mistaken for a page with a chosen mark, in that 
   ]
 }
 
+test "printing with a chosen mark leaves the entries folded as for f and t" {
+  var builder = Builder()
+  builder.refer(["atoms"], ["orbitals"])
+  builder.add(["orbitals"], :page(2))
+  builder.add(["orbitals", "outer", "4fig"], :page(5))
+  index = builder.build(word_by_word)
+  expect lines(index, Style { marks: Marks(figures: "fig") })
+    == ["atoms. See orbitals", "orbitals, 2", "  outer: 4fig, 5"]
+  expect index.entries.map(entry => entry.heading) == ["atoms", "orbitals", "outer, 4fig"]
+  expect index.entries.map(entry => entry.letter) == ["A", "O", "O"]
+  expect index.entries.map(entry => entry.depth) == [0, 0, 1]
+  expect index.entries.map(entry => entry.parent) == [none, none, 1]
+  expect index.entries.map(entry => entry.references) == [[1], [], []]
+}
+
 data Settings is Json { style: Style }
 
 fn read_style(source: Str) -> Style? {

@@ -81,6 +81,39 @@ test "a refusal names the pointers" {
   expect false
 }
 
+fn refusal(builder: Builder) -> Text {
+  _ = builder.build(word_by_word) catch e { return "{e}" }
+  "accepted"
+}
+
+test "missing targets are reported before circles, and the same builder can be mended" {
+  var builder =
+    builder_with([], [("loaves/white", "bread/wheat"), ("cobs", "rolls"), ("rolls", "cobs")])
+  expect refusal(builder)
+    == "these point to terms that aren't indexed: loaves: white → bread: wheat"
+
+  builder.add(["bread", "wheat"], :page(4))
+  expect refusal(builder)
+    == "these pointers only lead round in a circle: cobs → rolls; rolls → cobs"
+
+  builder.add(["rolls"], :page(9))
+  builder.add(["cobs"], :page(7))
+  expect builder.build(word_by_word).text() == """
+    B
+    bread, wheat, 4
+
+    C
+    cobs, 7. See also rolls
+
+    L
+    loaves, white. See bread, wheat
+
+    R
+    rolls, 9. See also cobs
+
+    """
+}
+
 test "the caller can choose the words, and a full stop isn't doubled" {
   builder = builder_with(["a.", "ab"], [("a.", "ab"), ("ac.", "ab")])
   expect builder.build(word_by_word).text(Style { see: "Voir", see_also: "Voir aussi" })
