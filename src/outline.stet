@@ -2,8 +2,8 @@
 
 part proofs/outline
 
+import ./lookalikes { looks_like_pages }
 import ./marks { Marks, usual_marks }
-import ./numbering { looks_like_pages }
 import ./ordering { FiledTerm, Keys, SortKey }
 import ./ranges { Range, is_merged, same_pages }
 import ./terms { Term }
