@@ -5,8 +5,6 @@ import ./marks { Marks, usual_marks }
 import ./numbering { roman }
 import ./ranges { last_front_page }
 
-const roman_numerals: Set<Text> = Set.of(List.filled_by(last_front_page, at => roman(at + 1)))
-
 // Whether a reader who met the text in a list of pages would take the start of it for more pages,
 // with or without marks. A reader knows f and t even in an index that has others.
 pub fn looks_like_pages(text: Str, marks: Marks = usual_marks) -> Bool {
@@ -19,12 +17,14 @@ pub fn looks_like_pages(text: Str, marks: Marks = usual_marks) -> Bool {
   // Joined notes have a dash of their own, so "45nn3–5" comes in two pieces.
   var needs_last_note = false
   for piece in split_at_dashes(item) {
-    if marks != usual_marks and not needs_last_note and is_marked_page(piece, marks) { continue }
-    if not (if needs_last_note { is_number(piece) } else { looks_like_page(piece) }) {
-      return false
+    if needs_last_note {
+      if not is_number(piece) { return false }
+      needs_last_note = false
+    } else {
+      mark = after_page(piece) else return false
+      needs_last_note = starts_joined_notes(mark)
+      if not (needs_last_note or is_whole_mark(mark, marks)) { return false }
     }
-
-    needs_last_note = piece.contains("nn")
   }
 
   not needs_last_note
@@ -46,29 +46,39 @@ fn is_range_dash(c: Char) -> Bool {
   unicode.category(c) == :dash_punctuation or c is '⁓' | '−' | '⁻' | '₋' | '˗' | '⁒' | '➖'
 }
 
-const mark_letters = ascii_set("ftn")
+const roman_numerals: Set<Text> = Set.of(List.filled_by(last_front_page, at => roman(at + 1)))
 
-// Whether it's a number or a Roman numeral, which may be followed by a mark up to its dash.
-fn looks_like_page(piece: Str) -> Bool {
-  at = piece.find_in(mark_letters) else return is_number(piece) or roman_numerals.has(piece)
-  is_page_before_mark(piece[..at]) and looks_like_mark(piece[at..])
+// Returns what stands where a mark would, which is "" after a bare page, or none if the piece
+// doesn't start with a page. A mark comes straight after a number, or after a numeral and a space.
+fn after_page(piece: Str) -> Str? {
+  (number, rest) = unicode.split_prefix_where(piece, c => unicode.is_digit(c) or is_comma(c))
+  if is_number(number) { return rest }
+
+  (numeral, after_space) = piece.cut(' ')
+  if not roman_numerals.has(numeral) { return none }
+  mark = after_space else return ""
+  if mark.is_blank() { none } else { mark.trim_start() }
 }
 
-// Whether it's a page with one of these marks, however the accents of either are composed.
-fn is_marked_page(piece: Str, marks: Marks) -> Bool {
-  composed = unicode.nfc(piece)
-  [marks.figures, marks.tables].any(mark => {
-    composed.strip_suffix(unicode.nfc(mark)) is some(page) and is_page_before_mark(page)
-  })
+// Whether it's the "nn3" of "45nn3–5".
+fn starts_joined_notes(mark: Str) -> Bool {
+  mark.strip_prefix("nn") is some(first) and is_number(first)
 }
 
-fn is_page_before_mark(page: Str) -> Bool {
-  is_number(page) or (page.ends_with(" ") and roman_numerals.has(page.trim_end()))
+// Whether it's the whole mark of some kind of page. A page of text has an empty one.
+fn is_whole_mark(mark: Str, marks: Marks) -> Bool {
+  mark is "" | "f" | "t" | "n"
+    or (mark.strip_prefix("n") is some(note) and is_number(note))
+    or is_chosen_mark(mark, marks)
 }
 
-fn looks_like_mark(text: Str) -> Bool {
-  if text is "f" | "t" | "n" { return true }
-  (text.strip_prefix("nn") else text.strip_prefix("n")) is some(note) and is_number(note)
+// Whether a style chose it in place of f or t, however the accents of either are composed.
+fn is_chosen_mark(mark: Str, marks: Marks) -> Bool {
+  // Every index is built with the usual marks, so they're spared the time that composing takes.
+  if marks == usual_marks { return false }
+
+  composed = unicode.nfc(mark)
+  composed == unicode.nfc(marks.figures) or composed == unicode.nfc(marks.tables)
 }
 
 // Whether it's digits of any script, with any commas between them.

@@ -32,6 +32,9 @@ test looks_like_pages {
   "f"              => false
   "n3"             => false
   "xf"             => false
+  "x  f"           => true
+  "x , shape of"   => false
+  "4,f"            => false
   "x -5"           => true
   "civil t"        => false
   "4 n3"           => false
@@ -80,6 +83,7 @@ test looks_like_pages_with {
   "fig", "4figs"                 => false
   "fig", "4tab"                  => false
   "Anno", "4Anno"                => true
+  "Anno", "4Anno–x"              => true
   "nn", "4nn"                    => true
   "nn", "45nn3"                  => false
   "v", "x v"                     => true
