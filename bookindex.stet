@@ -10,6 +10,7 @@ must terminate
 part proofs/bookindex
 
 import markup
+import ./src/alphabet
 import ./src/chains
 import ./src/locators
 import ./src/marks
@@ -256,7 +257,7 @@ pub fn Index.html(self, style: Style = Style {}) -> Html {
 
 // The usual sort order, in which "New York" comes before "Newark". It ignores case, accents and
 // most punctuation, and puts numbers in order of their values.
-pub fn word_by_word(heading: Str) -> SortKey { ordering.word_by_word(heading) }
+pub fn word_by_word(heading: Str) -> SortKey { alphabet.word_by_word(heading) }
 
 // Like word_by_word, but it ignores spaces and hyphens too, so "Newark" comes before "New York".
-pub fn letter_by_letter(heading: Str) -> SortKey { ordering.letter_by_letter(heading) }
+pub fn letter_by_letter(heading: Str) -> SortKey { alphabet.letter_by_letter(heading) }
