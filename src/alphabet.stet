@@ -5,20 +5,20 @@ import unicode
 import ./ordering { SortKey }
 
 // What comes between two words in a key. They're in sorting order, and before any digit or letter.
-table Gap   | mark: Str {
+table Gap   | separator: Str {
   qualifier | "\t"  // a comma or a parenthesis, as in "New, Arthur"
   space     | " "
   nothing   | ""
 }
 
 // What comes before a sign in a key, to put it after the gaps and before any digit or letter.
-const sign_mark = "!"
+const sign_prefix = "!"
 
 // What comes before a number in a key. A raised or lowered one is a sign, and no other sign has a
-// digit after its mark, so these two come first.
-table Digits  | mark: Str {
-  superscript | "!0"
-  subscript   | "!1"
+// digit after its prefix, so these two come first.
+table Digits  | prefix: Str {
+  superscript | "{sign_prefix}0"
+  subscript   | "{sign_prefix}1"
   ordinary    | ""
 }
 
@@ -30,10 +30,9 @@ fn alphabetize(heading: Str, between_words: Gap) -> SortKey {
   var key = "", gap = Gap.nothing
   for run in without_thousands_commas(plain_chars(heading)).chunks_by(c => kind_of_digit(c)) {
     if kind_of_digit(run[0]) is some(kind) {
-      if not key.is_empty() { key.add(gap.mark) }
-      key.add(kind.mark)
+      close_gap(edit key, edit gap)
+      key.add(kind.prefix)
       for c in number_key(run) { key.push_char(c) }
-      gap = :nothing
       continue
     }
 
@@ -43,15 +42,20 @@ fn alphabetize(heading: Str, between_words: Gap) -> SortKey {
       } else if divides_words(c) {
         if gap != :qualifier { gap = between_words }
       } else if not unicode.is_punctuation_or_symbol(c) {
-        if not key.is_empty() { key.add(gap.mark) }
-        if is_sign(c, is_first: key.is_empty()) { key.add(sign_mark) }
+        close_gap(edit key, edit gap)
+        if is_sign(c, is_first: key.is_empty()) { key.add(sign_prefix) }
         key.push_char(c)
-        gap = :nothing
       }
     }
   }
 
   SortKey { letter: letter_heading(key), key }
+}
+
+// Adds the pending gap to the key, now that something follows it. So a key has none at either end.
+fn close_gap(edit key: Text, edit gap: Gap) {
+  if gap != :nothing and not key.is_empty() { key.add(gap.separator) }
+  gap = :nothing
 }
 
 // Returns a heading in one case, with ASCII digits and unstyled letters, and with no accents or
@@ -71,7 +75,7 @@ fn unstyled(c: Char) -> Char {
   if unicode.is_letter(c) and plain is 'a'..='z' { plain } else { c }
 }
 
-// A mark that goes on a letter of any script, or one that stands beside it, as in "Qurʾan".
+// An accent that goes on a letter of any script, or one that stands beside it, as in "Qurʾan".
 fn is_accent(c: Char) -> Bool {
   unicode.script(c) == :inherited or c is '\u{2b9}'..='\u{2ff}'
 }
