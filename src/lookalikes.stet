@@ -51,8 +51,7 @@ const roman_numerals: Set<Text> = Set.of(List.filled_by(last_front_page, at => r
 // Returns what stands where a mark would, which is "" after a bare page, or none if the piece
 // doesn't start with a page. A mark comes straight after a number, or after a numeral and a space.
 fn after_page(piece: Str) -> Str? {
-  (number, rest) = unicode.split_prefix_where(piece, c => unicode.is_digit(c) or is_comma(c))
-  if is_number(number) { return rest }
+  if after_number(piece) is some(mark) { return mark }
 
   (numeral, after_space) = piece.cut(' ')
   if not roman_numerals.has(numeral) { return none }
@@ -81,11 +80,14 @@ fn is_chosen_mark(mark: Str, marks: Marks) -> Bool {
   composed == unicode.nfc(marks.figures) or composed == unicode.nfc(marks.tables)
 }
 
-// Whether it's digits of any script, with any commas between them.
-fn is_number(word: Str) -> Bool {
-  not word.is_empty()
-    and word.chars.all(c => unicode.is_digit(c) or is_comma(c))
-    and unicode.trim_where(word, c => is_comma(c)).size == word.size
+fn is_number(text: Str) -> Bool { after_number(text) is some("") }
+
+// Returns what follows the number that the text starts with, or none if it doesn't start with one.
+// A number is digits of any script, with any commas between them.
+fn after_number(text: Str) -> Str? {
+  (number, rest) = unicode.split_prefix_where(text, c => unicode.is_digit(c) or is_comma(c))
+  if number.is_empty() { return none }
+  if unicode.trim_where(number, c => is_comma(c)).size == number.size { rest } else { none }
 }
 
 // Full-width and Arabic digits come with commas of their own.
