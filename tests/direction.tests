@@ -1,16 +1,10 @@
 // Checks that right-to-left text can't turn round the pages beside it.
 
-import bookindex { Builder, Index, Marks, SortKey, Style, word_by_word }
+import bookindex { Builder, Marks, SortKey, Style, word_by_word }
 import html
 import unicode
 import ./chars { all_in }
-
-// What's in each entry's <li>, up to any subentries.
-fn html_lines(index: Index, style: Style = Style {}) -> List<Text> {
-  source = index.html(style).into_text()
-  items = source.lines().filter(line => line.starts_with("<li"))
-  items.map(item => Text((item.cut('>').1 else panic("an open tag")).trim_suffix("</li>")))
-}
+import ./printed { html_lines }
 
 test "a Hebrew heading is isolated in HTML, and so is its name in a cross-reference" {
   var builder = Builder()

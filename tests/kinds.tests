@@ -1,16 +1,7 @@
 // Checks how figures, tables and notes are recorded and printed.
 
 import bookindex { Builder, NoteError, PageError, Range, Style, TermError, word_by_word }
-
-// The line of an index that has one entry.
-fn line(builder: Builder, style: Style = Style {}) -> Text {
-  builder.build(word_by_word).text(style).lines()[1]
-}
-
-fn html_line(builder: Builder) -> Text {
-  source = builder.build(word_by_word).html().into_text()
-  source.lines()[4].trim_prefix(`<li id="index-0">`).trim_suffix("</li>")
-}
+import ./printed { html_lines, text_lines }
 
 test "text, figures and tables merge with their own kind, and are listed by first page" {
   var builder = Builder()
@@ -21,10 +12,12 @@ test "text, figures and tables merge with their own kind, and are listed by firs
   builder.add(["pump"], :span(12, 14))
   builder.add_table(["pump"], :front_span(9, 10))
   builder.add_figure(["pump"], :front_page(11), is_main: true)
-  expect line(builder) == "pump, ix–x t, *xi f*, 12–14, 12–16f, 12–13t, *14t*"
-  expect html_line(builder)
-    == "pump, ix–x <i>t</i>, <strong>xi <i>f</i></strong>, 12–14, 12–16<i>f</i>, 12–13<i>t</i>, "
-      + "<strong>14<i>t</i></strong>"
+  index = builder.build(word_by_word)
+  expect text_lines(index) == ["pump, ix–x t, *xi f*, 12–14, 12–16f, 12–13t, *14t*"]
+  expect html_lines(index) == [
+    "pump, ix–x <i>t</i>, <strong>xi <i>f</i></strong>, 12–14, 12–16<i>f</i>, 12–13<i>t</i>, "
+      + "<strong>14<i>t</i></strong>",
+  ]
 }
 
 test "a text range doesn't hide a figure, a table or a note" {
@@ -33,7 +26,7 @@ test "a text range doesn't hide a figure, a table or a note" {
   for page in [20, 13, 12] { builder.add_figure(["pump"], :page(page)) }
   builder.add_table(["pump"], :page(12))
   builder.add_note(["pump"], :page(14), 2)
-  expect line(builder) == "pump, 12–15, 12–13f, 12t, 14n2, 20f"
+  expect text_lines(builder.build(word_by_word)) == ["pump, 12–15, 12–13f, 12t, 14n2, 20f"]
 }
 
 test "pages are shortened before a mark, and note numbers never are" {
@@ -42,9 +35,12 @@ test "pages are shortened before a mark, and note numbers never are" {
   for page in [127, 128] { builder.add_table(["torque"], :page(page)) }
   for page in [123, 129] { builder.add(["torque"], :page(page)) }
   for number in [21, 22, 23] { builder.add_note(["torque"], :page(130), number) }
-  expect line(builder) == "torque, 121–128t, 123, 129, 130nn21–23"
-  expect line(builder, Style { shortening: :chicago }) == "torque, 121–28t, 123, 129, 130nn21–23"
-  expect line(builder, Style { shortening: :minimal }) == "torque, 121–8t, 123, 129, 130nn21–23"
+  index = builder.build(word_by_word)
+  expect text_lines(index) == ["torque, 121–128t, 123, 129, 130nn21–23"]
+  expect text_lines(index, Style { shortening: :chicago })
+    == ["torque, 121–28t, 123, 129, 130nn21–23"]
+  expect text_lines(index, Style { shortening: :minimal })
+    == ["torque, 121–8t, 123, 129, 130nn21–23"]
 }
 
 test "notes join by their numbers, but not across pages or without numbers" {
@@ -53,7 +49,8 @@ test "notes join by their numbers, but not across pages or without numbers" {
   builder.add_note(["Smith"], :page(45))
   builder.add_note(["Smith"], :page(46), 11)
   builder.add_note(["Smith"], :page(46))
-  expect line(builder) == "Smith, 45n, 45n1, 45nn3–4, 45n6, 45n10, 46n, 46n11"
+  expect text_lines(builder.build(word_by_word))
+    == ["Smith, 45n, 45n1, 45nn3–4, 45n6, 45n10, 46n, 46n11"]
 }
 
 test "a main discussion splits only its own kind, and encloses its mark" {
@@ -63,10 +60,12 @@ test "a main discussion splits only its own kind, and encloses its mark" {
   builder.add(["valve"], :page(13))
   for number in [1, 2, 3] { builder.add_note(["valve"], :page(20), number) }
   builder.add_note(["valve"], :page(20), 3, is_main: true)
-  expect line(builder) == "valve, 12f, 13, *13f*, 14–15f, 20nn1–2, *20n3*"
-  expect html_line(builder)
-    == "valve, 12<i>f</i>, 13, <strong>13<i>f</i></strong>, 14–15<i>f</i>, 20nn1–2, "
-      + "<strong>20n3</strong>"
+  index = builder.build(word_by_word)
+  expect text_lines(index) == ["valve, 12f, 13, *13f*, 14–15f, 20nn1–2, *20n3*"]
+  expect html_lines(index) == [
+    "valve, 12<i>f</i>, 13, <strong>13<i>f</i></strong>, 14–15<i>f</i>, 20nn1–2, "
+      + "<strong>20n3</strong>",
+  ]
 }
 
 test "a space comes between a Roman numeral and its mark" {
@@ -75,12 +74,12 @@ test "a space comes between a Roman numeral and its mark" {
   builder.add_figure(["map"], :page(11))
   builder.add(["map"], :front_page(10))
   builder.add_note(["map"], :front_page(12), 3)
-  expect line(builder) == "map, ix–x f, x, xii n3, 11f"
+  expect text_lines(builder.build(word_by_word)) == ["map, ix–x f, x, xii n3, 11f"]
 
   builder.add_note(["map"], :front_page(12), is_main: true)
   for number in [4, 5] { builder.add_note(["map"], :front_page(12), number) }
-  expect html_line(builder)
-    == "map, ix–x <i>f</i>, x, <strong>xii n</strong>, xii nn3–5, 11<i>f</i>"
+  expect html_lines(builder.build(word_by_word))
+    == ["map, ix–x <i>f</i>, x, <strong>xii n</strong>, xii nn3–5, 11<i>f</i>"]
 }
 
 test "a figure, a table or a note counts as pages for pointers and stops" {
@@ -143,5 +142,5 @@ test "a note's page and number can be the largest number" {
   top = Int.max_value()
   var builder = Builder()
   for number in [top, top - 1] { builder.add_note(["pump"], :page(top), number) }
-  expect line(builder) == "pump, {top}nn{top - 1}–{top}"
+  expect text_lines(builder.build(word_by_word)) == ["pump, {top}nn{top - 1}–{top}"]
 }

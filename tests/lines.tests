@@ -1,29 +1,8 @@
 // Checks the lines that small indexes print.
 
 import bookindex { Builder, Index, SortKey, letter_by_letter, word_by_word }
-import html
 import unicode
-
-// The entries' lines, without the letter headings.
-fn lines(index: Index) -> List<Text> {
-  index.text().split_text("\n\n").list().flat_map(part => part.lines()[1..].map(line => Text(line)))
-}
-
-// What a browser shows for each entry.
-fn html_lines(index: Index) -> List<Text> {
-  var shown = List<Text>(), is_in_entry = false
-  for token in html.tokens(index.html().text()) {
-    if token is :start(tag) and tag.name == "h2" { is_in_entry = false }
-    if token is :start(tag) and tag.name == "li" {
-      is_in_entry = true
-      shown.push("")
-    }
-
-    if is_in_entry and token is :text(text) { shown[shown.size - 1].add(text.replace("\n", "")) }
-  }
-
-  shown
-}
+import ./printed { shown_lines, text_lines }
 
 fn in_each_order(builder: Builder) -> Index {
   if each(true, false) { builder.build(word_by_word) } else { builder.build(letter_by_letter) }
@@ -36,7 +15,7 @@ test "subentries with thousands commas go by size" {
   builder.add(["drill", "950 rpm"], :page(5))
   builder.add(["drill", "10,000 rpm"], :page(7))
   builder.add(["drill", "2,400 rpm"], :page(9))
-  expect lines(in_each_order(builder)) == [
+  expect text_lines(in_each_order(builder)) == [
     "drill", "  800 rpm, 1", "  950 rpm, 5", "  1,200 rpm, 3", "  2,400 rpm, 9", "  10,000 rpm, 7",
   ]
 }
@@ -70,7 +49,7 @@ test "a folded number with a comma isn't mistaken for pages" {
   builder.add(["saw", "1,200 rpm"], :page(9))
   builder.add(["weeds", "2,4-D"], :page(10))
   builder.refer(["auger"], ["drill"])
-  expect lines(builder.build(word_by_word)) == [
+  expect text_lines(builder.build(word_by_word)) == [
     "auger. See drill: 1,200",
     "drill: 1,200, 7",
     "lathe: 1,200–1,500, 8",
@@ -88,7 +67,7 @@ test "a folded subheading isn't mistaken for a figure, a table or a note" {
   builder.add(["shaft", "fit"], :page(5))
   builder.add(["sources", "45nn3–5"], :page(5))
   builder.add(["truck", "4 t"], :page(5))
-  expect lines(builder.build(word_by_word)) == [
+  expect text_lines(builder.build(word_by_word)) == [
     "chromosomes: 2n, 5",
     "draft, 4F, 5",
     "orbitals: 4f, 5",
@@ -103,7 +82,8 @@ test "a direction mark or a no-break hyphen doesn't let a folded number read as 
   var builder = Builder()
   builder.add(["Apollo", "11\u{200e}"], :page(42))
   builder.add(["war", "1914\u{2011}18"], :page(7))
-  expect lines(builder.build(word_by_word)) == ["Apollo: 11\u{200e}, 42", "war: 1914\u{2011}18, 7"]
+  expect text_lines(builder.build(word_by_word))
+    == ["Apollo: 11\u{200e}, 42", "war: 1914\u{2011}18, 7"]
 }
 
 test "a folded range isn't mistaken for pages, whatever its dash and spacing" {
@@ -113,7 +93,7 @@ test "a folded range isn't mistaken for pages, whatever its dash and spacing" {
   builder.add(["siege", "1941−44"], :page(44))
   builder.add(["plates", "ix - x"], :page(45))
   builder.add(["range", "4 – 6 mm"], :page(46))
-  expect lines(builder.build(word_by_word)) == [
+  expect text_lines(builder.build(word_by_word)) == [
     "plates: ix - x, 45",
     "range, 4 – 6 mm, 46",
     "siege: 1941−44, 44",
@@ -130,7 +110,7 @@ test "a folded number in other digits isn't mistaken for pages" {
   builder.add(["war", "１９１４–１８"], :page(7))
   builder.add(["video", "３D"], :page(8))
   builder.refer(["moon"], ["Apollo"])
-  expect lines(builder.build(word_by_word)) == [
+  expect text_lines(builder.build(word_by_word)) == [
     "Apollo: １１, 42",
     "moon. See Apollo: １１",
     "orbitals: ４f, 5",
@@ -144,7 +124,7 @@ test "nor is one with the thousands comma that goes with those digits" {
   var builder = Builder()
   builder.add(["drill", "１，２００"], :page(7))
   builder.add(["lathe", "١٬٢٠٠"], :page(8))
-  expect lines(builder.build(word_by_word)) == ["drill: １，２００, 7", "lathe: ١٬٢٠٠, 8"]
+  expect text_lines(builder.build(word_by_word)) == ["drill: １，２００, 7", "lathe: ١٬٢٠٠, 8"]
 }
 
 test "a subheading that only resembles pages in some other way folds with a comma" {
@@ -153,7 +133,7 @@ test "a subheading that only resembles pages in some other way folds with a comm
   builder.add(["orbitals", "4\u{ff46}"], :page(5))
   builder.add(["truce", "1914\u{ff5e}18"], :page(5))
   builder.add(["war", "1914--18"], :page(5))
-  expect lines(builder.build(word_by_word))
+  expect text_lines(builder.build(word_by_word))
     == ["axis, ⅹ, 5", "orbitals, 4ｆ, 5", "truce, 1914～18, 5", "war, 1914--18, 5"]
 }
 
@@ -165,7 +145,7 @@ test "a heading that ends a sentence gets no second stop" {
   }
 
   index = builder.build(word_by_word)
-  expect lines(index) == [
+  expect text_lines(index) == [
     "‘Acme Inc.’ See musicals",
     "musicals, 1",
     "Oklahoma! See musicals",
@@ -180,7 +160,7 @@ test "the stop stays after pages, a parenthesis or a quoted word" {
   builder.add(["musicals"], :page(1))
   builder.add(["Help!"], :page(3))
   for heading in ["Help!", "new (adj.)", "“Ode”"] { builder.refer([heading], ["musicals"]) }
-  expect lines(builder.build(word_by_word)) == [
+  expect text_lines(builder.build(word_by_word)) == [
     "Help!, 3. See also musicals",
     "musicals, 1",
     "new (adj.). See musicals",
@@ -194,7 +174,7 @@ test "a heading with subentries, or a folded one, gets no second stop either" {
   builder.add(["Oklahoma!", "cast"], :page(4))
   builder.refer(["Oklahoma!"], ["musicals"])
   builder.refer(["songs", "Why?"], ["musicals"])
-  expect lines(builder.build(word_by_word))
+  expect text_lines(builder.build(word_by_word))
     == ["musicals, 1", "Oklahoma! See also musicals", "  cast, 4", "songs, Why? See musicals"]
 }
 
@@ -208,7 +188,7 @@ fn expect_before_see(heading: Str, stop: Str) {
   pointing: List<List<Str>> = [[heading], ["b", heading], ["c", heading], ["d", heading]]
   for term in pointing { builder.refer(term, ["z"]) }
   index = builder.build(word_by_word)
-  expect lines(index) == [
+  expect text_lines(index) == [
     "{heading}{stop} See z",
     "b, {heading}, 2. See also z",
     "c, 4",
@@ -218,7 +198,7 @@ fn expect_before_see(heading: Str, stop: Str) {
     "z, 1",
   ]
 
-  expect html_lines(index) == lines(index).map(line => Text(line.trim_start()))
+  expect shown_lines(index) == text_lines(index).map(line => Text(line.trim_start()))
 }
 
 test "the stop is left out exactly after a sentence's end and any closing quotation marks" {
@@ -240,7 +220,8 @@ test "a fraction, or a raised or lowered digit, prints as it was given" {
   builder.add(["m²"], :page(5))
   builder.add(["m2"], :page(7))
   builder.add(["½ inch"], :page(9))
-  expect lines(builder.build(word_by_word)) == ["½ inch, 9", "CO₂, 1", "CO2, 3", "m², 5", "m2, 7"]
+  expect text_lines(builder.build(word_by_word))
+    == ["½ inch, 9", "CO₂, 1", "CO2, 3", "m², 5", "m2, 7"]
 }
 
 // Records each heading on page 1, and returns each letter with the headings under it.
@@ -299,8 +280,8 @@ fn expect_to_print(heading: Str) {
   index = builder.build(_ => SortKey { letter: "All", key: "" })
   tidied = index.entries[0].term[1]
   printed = ["a, {tidied}, 1", "  b, {tidied}, 2", "c. See a, {tidied}: b, {tidied}"]
-  expect lines(index) == printed
-  expect html_lines(index) == printed.map(line => Text(line.trim_start()))
+  expect text_lines(index) == printed
+  expect shown_lines(index) == printed.map(line => Text(line.trim_start()))
 }
 
 test "every character of a heading is printed, in text and in HTML" {

@@ -1,19 +1,8 @@
 // Checks what a style prints when it chooses the marks for figures and tables.
 
-import bookindex { Builder, Index, MarkError, Marks, Style, word_by_word }
+import bookindex { Builder, MarkError, Marks, Style, word_by_word }
 import json { Json }
-
-// The entries' lines, without the letter headings.
-fn lines(index: Index, style: Style) -> List<Text> {
-  parts = index.text(style).split_text("\n\n").map(part => Text(part))
-  parts.flat_map(part => part.lines()[1..].map(line => Text(line)))
-}
-
-// The first entry's line.
-fn html_line(index: Index, style: Style) -> Text {
-  source = index.html(style).into_text()
-  source.lines()[4].trim_prefix(`<li id="index-0">`).trim_suffix("</li>")
-}
+import ./printed { html_lines, text_lines }
 
 test "one index prints with chosen marks, and then with the usual ones" {
   var builder = Builder()
@@ -22,9 +11,9 @@ test "one index prints with chosen marks, and then with the usual ones" {
   builder.add_table(["pump"], :page(12))
   builder.add_note(["pump"], :page(14), 2)
   index = builder.build(word_by_word)
-  expect lines(index, Style { marks: Marks(figures: "fig", tables: "tab") })
+  expect text_lines(index, Style { marks: Marks(figures: "fig", tables: "tab") })
     == ["pump, 12–15, 12–13fig, 12tab, 14n2, 20fig"]
-  expect lines(index, Style {}) == ["pump, 12–15, 12–13f, 12t, 14n2, 20f"]
+  expect text_lines(index) == ["pump, 12–15, 12–13f, 12t, 14n2, 20f"]
 }
 
 test "one mark can be chosen alone, and a main discussion encloses it" {
@@ -33,8 +22,8 @@ test "one mark can be chosen alone, and a main discussion encloses it" {
   builder.add_figure(["torque"], :page(123))
   index = builder.build(word_by_word)
   style = Style { shortening: :chicago, marks: Marks(tables: "T") }
-  expect lines(index, style) == ["torque, *121–28T*, 123f"]
-  expect html_line(index, style) == "torque, <strong>121–28<i>T</i></strong>, 123<i>f</i>"
+  expect text_lines(index, style) == ["torque, *121–28T*, 123f"]
+  expect html_lines(index, style) == ["torque, <strong>121–28<i>T</i></strong>, 123<i>f</i>"]
 }
 
 test "a chosen mark comes after a space in the front matter" {
@@ -45,8 +34,8 @@ test "a chosen mark comes after a space in the front matter" {
   builder.add_figure(["Karte"], :page(11))
   index = builder.build(word_by_word)
   style = Style { marks: Marks(figures: "Abb", tables: "Tab") }
-  expect lines(index, style) == ["Karte, ix–x Abb, xi Tab, xii n3, 11Abb"]
-  expect html_line(index, style) == "Karte, ix–x <i>Abb</i>, xi <i>Tab</i>, xii n3, 11<i>Abb</i>"
+  expect text_lines(index, style) == ["Karte, ix–x Abb, xi Tab, xii n3, 11Abb"]
+  expect html_lines(index, style) == ["Karte, ix–x <i>Abb</i>, xi <i>Tab</i>, xii n3, 11<i>Abb</i>"]
 }
 
 test "a figure comes before a table whatever their marks" {
@@ -56,7 +45,7 @@ test "a figure comes before a table whatever their marks" {
   builder.add_figure(["gasket"], :page(8))
   builder.refer(["valve"], ["gasket"])
   style = Style { marks: Marks(figures: "plate", tables: "chart") }
-  expect lines(builder.build(word_by_word), style)
+  expect text_lines(builder.build(word_by_word), style)
     == ["gasket, 8plate", "valve, 7plate, 7chart. See also gasket"]
 }
 
@@ -65,13 +54,13 @@ test "a mark in any script prints as it was given" {
   builder.add_figure(["насос"], :page(5))
   builder.add_table(["насос"], :page(6))
   index = builder.build(word_by_word)
-  expect lines(index, Style { marks: Marks("рис", "табл") }) == ["насос, 5рис, 6табл"]
-  expect lines(index, Style { marks: Marks("ábra", "表") }) == ["насос, 5ábra, 6表"]
+  expect text_lines(index, Style { marks: Marks("рис", "табл") }) == ["насос, 5рис, 6табл"]
+  expect text_lines(index, Style { marks: Marks("ábra", "表") }) == ["насос, 5ábra, 6表"]
 
   // Composing accents would change both of these.
   style = Style { marks: Marks("a\u{301}bra", "\u{fa19}") }
-  expect lines(index, style) == ["насос, 5a\u{301}bra, 6\u{fa19}"]
-  expect html_line(index, style) == "насос, 5<i>a\u{301}bra</i>, 6<i>\u{fa19}</i>"
+  expect text_lines(index, style) == ["насос, 5a\u{301}bra, 6\u{fa19}"]
+  expect html_lines(index, style) == ["насос, 5<i>a\u{301}bra</i>, 6<i>\u{fa19}</i>"]
 }
 
 test "a caller can handle a refused mark, and is told which it was" {
@@ -91,7 +80,7 @@ test "a folded subheading isn't mistaken for a page with a chosen mark, in that 
   builder.add(["shells", "4f"], :page(9))
   index = builder.build(word_by_word)
   style = Style { marks: Marks("fig", "tab") }
-  expect lines(index, style) == [
+  expect text_lines(index, style) == [
     "atoms. See orbitals: 4fig",
     "orbitals: 4fig, 5",
     "plots, 6",
@@ -101,9 +90,9 @@ test "a folded subheading isn't mistaken for a page with a chosen mark, in that 
     "shells: 4f, 9",
   ]
 
-  expect html_line(index, style) == `atoms. <em>See</em> <a href="#index-1">orbitals: 4fig</a>`
+  expect html_lines(index, style)[0] == `atoms. <em>See</em> <a href="#index-1">orbitals: 4fig</a>`
   expect index.html(style).text().contains(">orbitals: 4fig, 5<")
-  expect lines(index, Style {}) == [
+  expect text_lines(index) == [
     "atoms. See orbitals, 4fig",
     "orbitals, 4fig, 5",
     "plots, 6",
@@ -120,7 +109,7 @@ test "printing with a chosen mark leaves the entries folded as for f and t" {
   builder.add(["orbitals"], :page(2))
   builder.add(["orbitals", "outer", "4fig"], :page(5))
   index = builder.build(word_by_word)
-  expect lines(index, Style { marks: Marks(figures: "fig") })
+  expect text_lines(index, Style { marks: Marks(figures: "fig") })
     == ["atoms. See orbitals", "orbitals, 2", "  outer: 4fig, 5"]
   expect index.entries.map(entry => entry.heading) == ["atoms", "orbitals", "outer, 4fig"]
   expect index.entries.map(entry => entry.letter) == ["A", "O", "O"]
