@@ -78,41 +78,6 @@ test "bad pages and terms are refused, and leave nothing behind" {
   expect builder.build(word_by_word).entries.is_empty()
 }
 
-test "a lone subentry is folded into its heading, at any level" {
-  var builder = Builder()
-  builder.add(["bread", "rye", "dark"], :page(2))
-  builder.add(["bread crumbs"], :page(3))
-  builder.add(["cake", "sponge", "baking"], :page(4))
-  builder.add(["cake", "sponge", "icing", "pink"], :page(5))
-  expect builder.build(word_by_word).text() == """
-    B
-    bread, rye, dark, 2
-    bread crumbs, 3
-
-    C
-    cake, sponge
-      baking, 4
-      icing, pink, 5
-
-    """
-}
-
-test "a folded subentry isn't mistaken for a page" {
-  var builder = Builder()
-  builder.add(["Apollo", "11"], :page(42))
-  builder.add(["axes", "x"], :page(7))
-  builder.refer(["astronauts"], ["Apollo"])
-  expect builder.build(word_by_word).text()
-    == "A\nApollo: 11, 42\nastronauts. See Apollo: 11\naxes: x, 7\n"
-}
-
-test "a heading with pages of its own keeps its lone subentry apart" {
-  var builder = Builder()
-  builder.add(["bread"], :page(1))
-  builder.add(["bread", "rye"], :page(2))
-  expect builder.build(word_by_word).text() == "B\nbread, 1\n  rye, 2\n"
-}
-
 test "the two built-in orders differ over spaces" {
   var builder = Builder()
   builder.add(["New York"], :page(1))

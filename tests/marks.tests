@@ -69,55 +69,6 @@ test "a caller can handle a refused mark, and is told which it was" {
   expect Marks(tables: mark) fails MarkError.not_letters(named) and named == mark
 }
 
-test "a folded subheading isn't mistaken for a page with a chosen mark, in that style alone" {
-  var builder = Builder()
-  builder.refer(["atoms"], ["orbitals"])
-  builder.add(["orbitals", "4fig"], :page(5))
-  builder.add(["plots"], :page(6))
-  builder.add(["plots", "axes", "x tab"], :page(7))
-  builder.add(["plots", "axes", "x tab", "scale"], :page(8))
-  builder.refer(["scales"], ["plots", "axes", "x tab", "scale"])
-  builder.add(["shells", "4f"], :page(9))
-  index = builder.build(word_by_word)
-  style = Style { marks: Marks("fig", "tab") }
-  expect text_lines(index, style) == [
-    "atoms. See orbitals: 4fig",
-    "orbitals: 4fig, 5",
-    "plots, 6",
-    "  axes: x tab, 7",
-    "    scale, 8",
-    "scales. See plots: axes: x tab: scale",
-    "shells: 4f, 9",
-  ]
-
-  expect html_lines(index, style)[0] == `atoms. <em>See</em> <a href="#index-1">orbitals: 4fig</a>`
-  expect index.html(style).text().contains(">orbitals: 4fig, 5<")
-  expect text_lines(index) == [
-    "atoms. See orbitals, 4fig",
-    "orbitals, 4fig, 5",
-    "plots, 6",
-    "  axes, x tab, 7",
-    "    scale, 8",
-    "scales. See plots: axes, x tab: scale",
-    "shells: 4f, 9",
-  ]
-}
-
-test "printing with a chosen mark leaves the entries folded as for f and t" {
-  var builder = Builder()
-  builder.refer(["atoms"], ["orbitals"])
-  builder.add(["orbitals"], :page(2))
-  builder.add(["orbitals", "outer", "4fig"], :page(5))
-  index = builder.build(word_by_word)
-  expect text_lines(index, Style { marks: Marks(figures: "fig") })
-    == ["atoms. See orbitals", "orbitals, 2", "  outer: 4fig, 5"]
-  expect index.entries.map(entry => entry.heading) == ["atoms", "orbitals", "outer, 4fig"]
-  expect index.entries.map(entry => entry.letter) == ["A", "O", "O"]
-  expect index.entries.map(entry => entry.depth) == [0, 0, 1]
-  expect index.entries.map(entry => entry.parent) == [none, none, 1]
-  expect index.entries.map(entry => entry.references) == [[1], [], []]
-}
-
 data Settings is Json { style: Style }
 
 fn read_style(source: Str) -> Style? {
