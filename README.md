@@ -175,4 +175,4 @@ It's also proved that the package's own code doesn't panic, and that its loops e
 - Each convention's choice of digits, and Roman numerals.
 - Laying the entries out as text and HTML, including the stop before "See", the names in cross-references and where links lead. So it's tested that the two have the same wording in every style, and that a style with no marks prints f and t.
 
-tests/model.tests compares whole indexes with a plain indexer's, in several orders and styles, with and without chosen marks, and follows each link in their HTML. tests/read_back.tests reads the pages, figures, tables and notes back from printed lines, tests/lines.tests reads back the headings and the stops, and tests/direction.tests tries each character for whether it's isolated. test/large.stet indexes 500,000 occurrences in the text, and as many in figures, tables and notes, in a second or two. test/as_a_user.sh adds the package to a new program, checks that it isn't warned of guards or loops, and releases that program.
+tests/model.tests compares whole indexes with a plain indexer's, in several orders and styles, with and without chosen marks, and follows each link in their HTML. tests/read_back.tests reads the pages, figures, tables and notes back from printed lines, tests/headings.tests and tests/stops.tests read back the headings and the stops, and tests/direction.tests tries each character for whether it's isolated. test/large.stet indexes 500,000 occurrences in the text, and as many in figures, tables and notes, in a second or two. test/as_a_user.sh adds the package to a new program, checks that it isn't warned of guards or loops, and releases that program.

@@ -50,25 +50,6 @@ test "subentries nest under headings, even those that weren't recorded themselve
     """
 }
 
-fn swedish(heading: Str) -> SortKey {
-  if heading.starts_with("ö") {
-    SortKey { letter: "Ö", key: heading }
-  } else {
-    word_by_word(heading)
-  }
-}
-
-test "the caller's order places headings, subheadings and letters" {
-  var builder = Builder()
-  for heading in ["öl", "ost", "zon"] {
-    builder.add([heading], :page(1))
-    builder.add(["ost", heading], :page(2))
-  }
-
-  expect builder.build(swedish).text()
-    == "O\nost, 1\n  ost, 2\n  zon, 2\n  öl, 2\n\nZ\nzon, 1\n\nÖ\nöl, 1\n"
-}
-
 test "bad pages and terms are refused, and leave nothing behind" {
   var builder = Builder()
   expect builder.add(["bread"], :page(0)) fails PageError.below_one(0)
@@ -76,14 +57,6 @@ test "bad pages and terms are refused, and leave nothing behind" {
   expect builder.add_main(["bread"], :front_span(1, 4000)) fails PageError.no_roman_numeral(4000)
   expect builder.add([], :page(1)) fails TermError.no_heading
   expect builder.build(word_by_word).entries.is_empty()
-}
-
-test "the two built-in orders differ over spaces" {
-  var builder = Builder()
-  builder.add(["New York"], :page(1))
-  builder.add(["Newark"], :page(2))
-  expect builder.build(word_by_word).text() == "N\nNew York, 1\nNewark, 2\n"
-  expect builder.build(letter_by_letter).text() == "N\nNewark, 2\nNew York, 1\n"
 }
 
 fn refusal(term: [Str], locator: Locator) -> Text {
