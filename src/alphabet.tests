@@ -35,7 +35,7 @@ test "numbers go by their values" {
   expect is_in_order(["$", "0", "9", "10", "M3", "M007", "M12", "v2.9", "v2.10"], word_by_word)
 }
 
-test "letter headings" {
+test "a heading is under its first letter in upper case, or else under 0–9 or Symbols" {
   headings = ["éclair", "“Ode”", "3D", "&", "ωμέγα"]
   expect headings.map(heading => word_by_word(heading).letter) == ["E", "O", "0–9", "Symbols", "Ω"]
 }
@@ -55,7 +55,7 @@ test "a comma or a parenthesis comes before a space, whatever is beside it" {
   expect is_in_order(["New", qualified, "New Age"], letter_by_letter)
 }
 
-test "other punctuation is ignored, and so is any at either end" {
+test "punctuation is ignored if it doesn't divide words, or is at either end" {
   expect places("ab{each(".", "'", "’", ")", ":", ";", "&", "+", "_")}c") == places("abc")
   expect places(each("(abc)", "/abc/", "-abc,")) == places("abc")
 }
@@ -89,7 +89,7 @@ test "every styled form of A to Z counts as that letter, anywhere in a heading" 
   }
 }
 
-test "other styled characters keep their places" {
+test "a styled character that isn't a letter from A to Z keeps its place" {
   for c in all_in(each("N", "S")).filter(c => is_styled_a_to_z(c)) {
     expect word_by_word("{c}").letter == "Symbols"
   }

@@ -20,7 +20,7 @@ test "a Hebrew heading is isolated in HTML, and so is its name in a cross-refere
   expect index.text() == "C\ncalm. See peace, שלום\n\nP\npeace, שלום, 12–15, 20f\n"
 }
 
-test "so are a Hebrew mark and a heading with a direction control" {
+test "a Hebrew mark and a heading with a direction control are isolated in HTML" {
   var builder = Builder()
   builder.add_figure(["pump"], :page(12))
   for page in [14, 20] { builder.add(["pump"], :page(page)) }
@@ -30,7 +30,7 @@ test "so are a Hebrew mark and a heading with a direction control" {
     == ["pump, 12<i><bdi>איור</bdi></i>, 14, 20, 21<i>t</i>", "<bdi>valve\u{202e}</bdi>, 12"]
 }
 
-test "so is a heading whose only right-to-left character is a sign or a digit" {
+test "a heading whose only right-to-left character is a sign or a digit is isolated in HTML" {
   // The rial sign, a Hebrew hyphen, and 11 in N'Ko digits.
   heading = each("\u{fdfc}", "1914\u{5be}18", "\u{7c1}\u{7c1}")
   var builder = Builder()

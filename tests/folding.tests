@@ -99,7 +99,7 @@ test "a folded range isn't mistaken for pages, whatever its dash and spacing" {
   ]
 }
 
-test "a folded number in other digits isn't mistaken for pages" {
+test "a folded number in full-width or Devanagari digits isn't mistaken for pages" {
   var builder = Builder()
   builder.add(["Apollo", "１１"], :page(42))
   builder.add(["orbitals", "４f"], :page(5))
@@ -117,14 +117,14 @@ test "a folded number in other digits isn't mistaken for pages" {
   ]
 }
 
-test "nor is one with the thousands comma that goes with those digits" {
+test "a folded number with a full-width or Arabic thousands comma isn't mistaken for pages" {
   var builder = Builder()
   builder.add(["drill", "１，２００"], :page(7))
   builder.add(["lathe", "١٬٢٠٠"], :page(8))
   expect text_lines(builder.build(word_by_word)) == ["drill: １，２００, 7", "lathe: ١٬٢٠٠, 8"]
 }
 
-test "a subheading that only resembles pages in some other way folds with a comma" {
+test "a subheading with a styled numeral or mark, a tilde or two hyphens folds with a comma" {
   var builder = Builder()
   builder.add(["axis", "\u{2179}"], :page(5))
   builder.add(["orbitals", "4\u{ff46}"], :page(5))

@@ -193,13 +193,13 @@ test "a fold has a colon exactly if a comma would make its subheading read as pa
   expect_colons_where_needed(plain + marked, Marks())
 }
 
-test "the same goes for a fold in a style that chooses its marks" {
+test "with chosen marks, a fold has a colon exactly if a comma would make it read as pages" {
   (figures, tables) = mark_pairs[each(0..mark_pairs.size)]
   subheadings = strings_of(["4", "x ", "f", "nn3", "-5", "–", figures, tables], 4)
   expect_colons_where_needed(subheadings, Marks(figures, tables))
 }
 
-test "the same goes for a range with any spaces around its dashes" {
+test "with spaced dashes, a fold has a colon exactly if a comma would make it read as pages" {
   subheadings = strings_of(["4", "x", "4nn3", "f", "fig", " ", "—", " − "], 5)
   expect_colons_where_needed(subheadings, each(Marks(), Marks(figures: "fig")))
 }

@@ -34,7 +34,7 @@ test "the stop stays after pages, a parenthesis or a quoted word" {
   ]
 }
 
-test "a heading with subentries, or a folded one, gets no second stop either" {
+test "a heading that ends a sentence gets no second stop if it has subentries or is folded" {
   var builder = Builder()
   builder.add(["musicals"], :page(1))
   builder.add(["Oklahoma!", "cast"], :page(4))
