@@ -244,15 +244,20 @@ pub type Index { pub readonly entries: List<Entry> }
 
 // Returns a line for each letter and each entry, with main discussions between asterisks.
 pub fn Index.text(self, style: Style = Style {}) -> Text {
-  if style.marks == marks.usual_marks { return printing.text(@entries, style) }
-  printing.text(outline.refold(@entries, style.marks), style)
+  @print_folded(style, entries => printing.text(entries, style))
 }
 
 // Returns a section for each letter, with the entries in nested lists. Main discussions are in
 // <strong>, and each cross-reference is a link.
 pub fn Index.html(self, style: Style = Style {}) -> Html {
-  if style.marks == marks.usual_marks { return printing.html(@entries, style) }
-  printing.html(outline.refold(@entries, style.marks), style)
+  @print_folded(style, entries => printing.html(entries, style))
+}
+
+// Prints the entries as they're folded for the style's marks. They were built with the usual ones,
+// so folding them again for those would change nothing, and can take longer than printing them.
+fn Index.print_folded<T: Owned>(self, style: Style, print: fn([Entry]) -> T) -> T {
+  if style.marks == marks.usual_marks { return print(@entries) }
+  print(outline.refold(@entries, style.marks))
 }
 
 // The usual sort order, in which "New York" comes before "Newark". It ignores case, accents and

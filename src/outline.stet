@@ -224,11 +224,10 @@ fn nest(sorted: [FiledTerm], recorded: Recorded) -> List<Entry> {
     }
 
     parent = open.last()
-    levels_above = if parent is some(above) { sorted[above].term.size } else { 0 }
     entries.push(Entry {
       term: filed.term,
       letter: filed.letter,
-      heading: fold(filed.term[levels_above..], usual_marks),
+      heading: heading_under(entries, parent, filed.term, usual_marks),
       depth: open.size,
       parent,
       ranges: if recorded.get(filed.term) is some(found) { ranges.merge(found) } else { [] },
@@ -251,9 +250,18 @@ pub fn refold(entries: [Entry], marks: Marks) -> List<Entry> {
   }
 
   entries.map(entry => {
-    levels_above = if entry.parent is some(above) { entries[above].term.size } else { 0 }
-    Entry { ..entry, heading: fold(entry.term[levels_above..], marks) }
+    Entry { ..entry, heading: heading_under(entries, entry.parent, entry.term, marks) }
   })
+}
+
+// Returns what an entry shows of its term, which is the headings that its parent's doesn't have.
+fn heading_under(entries: [Entry], parent: Size?, term: Term, marks: Marks) -> Text {
+  proved require if parent is some(above) {
+    above < entries.size and entries[above].term.size <= term.size
+  }
+
+  levels_above = if parent is some(above) { entries[above].term.size } else { 0 }
+  fold(term[levels_above..], marks)
 }
 
 // Puts headings on one line. Pages follow commas too, so "Apollo, 11" would seem to give a page.
