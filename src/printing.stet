@@ -38,23 +38,11 @@ fn text_line(entries: [Entry], at: Size, style: Style) -> Text {
 
   entry = entries[at]
   var line = "  ".repeat(entry.depth) + entry.heading
-  for range in entry.ranges {
-    locator = text_locator(range, style)
-    line.add(if range.is_main { ", *{locator}*" } else { ", {locator}" })
-  }
+  for range in entry.ranges { line.add(text_locator(range, style)) }
 
   if entry.references.is_empty() { return line }
   targets = entry.references.map(target => full_name(entries, target))
   "{line}{full_stop(entry)} {see_words(entries, at, style)} {targets.join("; ")}"
-}
-
-fn text_locator(range: Range, style: Style) -> Text {
-  label = numbering.label(range, style.shortening)
-  if range.kind == :text {
-    label
-  } else {
-    label + numbering.gap(range) + numbering.mark(range.kind, style.marks)
-  }
 }
 
 // A package's Html has to close each tag in the string that opens it. So this works from the last
@@ -116,17 +104,36 @@ fn html_line(entries: [Entry], at: Size, style: Style) -> Html {
   "{parts}"
 }
 
-// Returns the locator with the comma before it.
-fn html_locator(range: Range, style: Style) -> Html {
-  if range.kind is :figure | :table {
-    label = numbering.label(range, style.shortening)
-    mark = numbering.mark(range.kind, style.marks)
-    locator: Html = "{label}{numbering.gap(range)}<i>{isolate(mark)}</i>"
-    return if range.is_main { ", <strong>{locator}</strong>" } else { ", {locator}" }
-  }
+// Returns a comma and a range, with a main discussion between asterisks.
+fn text_locator(range: Range, style: Style) -> Text {
+  var (locator, italic) = spell_out(range, style)
+  if italic is some(mark) { locator.add(mark) }
+  if range.is_main { ", *{locator}*" } else { ", {locator}" }
+}
 
-  upright = text_locator(range, style)
-  if range.is_main { ", <strong>{upright}</strong>" } else { ", {upright}" }
+// Returns a comma and a range, with a main discussion in <strong>. Each shape is a single template,
+// since putting it together from smaller pieces of Html takes at least a tenth longer.
+fn html_locator(range: Range, style: Style) -> Html {
+  (upright, italic) = spell_out(range, style)
+  match (italic, range.is_main) {
+    (none, false) => ", {upright}"
+    (none, true) => ", <strong>{upright}</strong>"
+    (some(mark), false) => ", {upright}<i>{isolate(mark)}</i>"
+    (some(mark), true) => ", <strong>{upright}<i>{isolate(mark)}</i></strong>"
+  }
+}
+
+// Puts a range's pages, gap and mark together. A figure's or a table's mark is returned apart from
+// the rest, since it's italic in HTML.
+inline fn spell_out(range: Range, style: Style) -> (Text, Text?) {
+  var upright = numbering.label(range, style.shortening)
+  if range.kind == :text { return (upright, none) }
+
+  upright.add(numbering.gap(range))
+  mark = numbering.mark(range.kind, style.marks)
+  if range.kind is :figure | :table { return (upright, mark) }
+  upright.add(mark)
+  (upright, none)
 }
 
 fn has_subentries(entries: [Entry], at: Size) -> Bool {
