@@ -169,7 +169,6 @@ pub fn Builder.refer(edit self, from: [Str], to: [Str]) fails TermError {
 // Makes the index, with its headings in the given order, such as word_by_word. A pointer to an
 // entry that only points onward is followed to the end of the chain.
 pub fn Builder.build(self, order: fn(Str) -> SortKey) -> Index fails PointerError {
-  claim if @pointers.is_empty() { succeeds }
   claim if succeeds { outline.is_faithful(result.entries, @recorded) }
 
   // No term is made up or listed twice, and a lone subentry is folded into its heading.

@@ -5,7 +5,7 @@ import unicode
 
 // Returns the text as HTML, in a <bdi> if it could change the order of what's around it.
 pub fn isolate(text: Str) -> Html {
-  if text.is_ascii() or not text.chars.any(c => is_control(c) or is_right_to_left(c)) {
+  if text.is_ascii() or not text.chars.any(c => is_direction_control(c) or is_right_to_left(c)) {
     return "{text}"
   }
 
@@ -34,7 +34,7 @@ fn with_paired_isolates(text: Str) -> Text {
 }
 
 // Whether it has Unicode's property Bidi_Control.
-fn is_control(c: Char) -> Bool {
+fn is_direction_control(c: Char) -> Bool {
   Int(c) is 0x61c | 0x200e | 0x200f | 0x202a..=0x202e | 0x2066..=0x2069
 }
 

@@ -49,12 +49,6 @@ pub spec fn has_no_exit(group: [Term], pointers: [Pointer]) -> Bool {
   }
 }
 
-pub spec fn has_no_pages(group: [Term], entries: [Entry]) -> Bool {
-  every entry in entries {
-    if is_within(entry.term, group) { entry.ranges.is_empty() }
-  }
-}
-
 pub spec fn is_rising(targets: [Size]) -> Bool {
   every i in 1..targets.size { targets[i - 1] < targets[i] }
 }

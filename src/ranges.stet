@@ -107,7 +107,7 @@ pub fn merge(recorded: [Range]) -> List<Range> {
   // Text comes out in order, so an entry that has nothing else is spared the grouping and the sort,
   // which would double the time that it takes.
   var merged =
-    merge_series(recorded, first_page(:front)) + merge_series(recorded, first_page(:body))
+    merge_series(recorded, text_sample(:front)) + merge_series(recorded, text_sample(:body))
   others = recorded.filter(range => range.kind != :text)
   if others.is_empty() { return merged }
 
@@ -131,9 +131,11 @@ pub fn merge(recorded: [Range]) -> List<Range> {
   merged
 }
 
-fn first_page(part: Part) -> Range { Range { part, first: 1, last: 1, is_main: false } }
+// Returns a range that only names the series of a part's text. Nobody recorded it, and its page is
+// never listed.
+fn text_sample(part: Part) -> Range { Range { part, first: 1, last: 1, is_main: false } }
 
-// Merges the ranges that are in the same series as the sample.
+// Merges the ranges that are in the same series as the sample, which needn't be one of them.
 fn merge_series(ranges: [Range], sample: Range) -> List<Range> {
   claim is_series_of(result, ranges, sample.series()) and is_merged(result)
 
