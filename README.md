@@ -1,8 +1,13 @@
 # bookindex
 
-A Stet package that builds a back-of-book index. You record terms against pages, and it merges the pages into ranges, nests and sorts the entries, checks the cross-references, and returns text or HTML.
+bookindex is a Stet package that builds the index at the back of a book, a manual or a report, once its pages are settled. You record the pages on which each term occurs, and add pointers from one term to another. The package merges the pages into ranges, nests and sorts the entries, checks the cross-references, and returns the index as text or HTML.
 
-Add it with `stet add PATH books/bookindex`, and put `may use Html` under its entry in your package.stet. It uses no ports. Adding it and making your first release take about half a minute, since Stet checks many of its proofs again.
+Where a heading would have nothing but one subentry under it, the two share a line, as in `butter, clarifying, 40`. That's called [folding](#folding).
+
+## Building and printing an index
+Add the package with `stet add PATH books/bookindex`, where PATH is this folder, and put `may use Html` under its entry in your package.stet. It uses no ports. Adding it and making your first release take a minute or so, since Stet checks many of its proofs again.
+
+Record your terms in a `Builder`, in any order. A term is a heading, followed by a subheading for each level of subentry. Then build the index in a sort order, and print it in a style.
 
 ```stet
 import books/bookindex { Builder, Style, word_by_word }
@@ -25,6 +30,7 @@ fn main() {
   Console.print(index.text(Style { shortening: :chicago }))
 }
 ```
+That program prints this index:
 ```
 B
 bread, ix–x, 11–12, *121–28*
@@ -37,15 +43,15 @@ cobs. See bread
 L
 loaves. See bread
 ```
+Pages in the front matter have Roman numerals, and main discussions are between asterisks. The marks f and t stand for a figure and a table, and `41n3` is note 3 on page 41. The pointer from "cobs" was followed through "loaves" to the entry that has the pages.
+
 demo/main.stet is a slightly larger example, which prints HTML if it's given `--html`.
 
 ## Calls
-A term is a heading, followed by a subheading for each level of subentry.
-
 | Call | What it does |
 |-|-|
 | `builder.add(term, locator)` | Records a term in the text, at `:page(n)`, `:span(a, b)`, `:front_page(n)` or `:front_span(a, b)`. It fails with a `TermError` or a `PageError`, and then changes nothing. |
-| `builder.add_main(term, locator)` | The same, for a main discussion. |
+| `builder.add_main(term, locator)` | Records a main discussion of a term, in the same way. |
 | `builder.add_figure(term, locator)` | Records a term in a figure. Add `is_main: true` for a main discussion, here and in the next two calls. |
 | `builder.add_table(term, locator)` | Records a term in a table. |
 | `builder.add_note(term, page, number)` | Records a term in a note, on `:page(n)` or `:front_page(n)`. Leave out the number if it has none. A number below 1 fails with a `NoteError`. |
@@ -53,9 +59,10 @@ A term is a heading, followed by a subheading for each level of subentry.
 | `builder.build(order)` | Returns the `Index`. It fails with a `PointerError` that lists the pointers whose targets are missing, or else those that only lead round in a circle. |
 | `index.text(style)` | Returns text, with main discussions between asterisks. |
 | `index.html(style)` | Returns `Html`: a `<div class="index">` of sections and nested lists, with main discussions in `<strong>`, the marks of figures and tables in `<i>`, and cross-references as links. A heading, a cross-reference's name or a mark is in `<bdi>` if it has right-to-left text or a direction control, so that it can't turn round the pages beside it. |
-| `index.entries` | Has the entries as data, for a format of your own. Each of an entry's `ranges` has a `kind`: `:text`, `:figure`, `:table`, `:unnumbered_note` or `:notes(first, last)`, whose numbers are the same for a single note. Its `heading` is folded as for the marks f and t. |
+| `index.entries` | Has the entries as data, for a format of your own. Each of an entry's `ranges` has a `kind`: `:text`, `:figure`, `:table`, `:unnumbered_note` or `:notes(first, last)`, whose numbers are the same for a single note. |
 
-The style is optional. Its `see` and `see_also` change those words, `marks` [changes f and t](#choosing-the-marks), and `id_prefix` keeps two indexes on one web page apart. Its `shortening` is one of these, and Roman numerals and note numbers are never shortened.
+## Styles
+The style is optional. Its `see` and `see_also` change the words "See" and "See also", `marks` [changes f and t](#choosing-the-marks), and `id_prefix` keeps two indexes on one web page apart. Its `shortening` is one of these, and Roman numerals and note numbers are never shortened.
 
 | `shortening` | | | | |
 |-|-|-|-|-|
@@ -65,7 +72,27 @@ The style is optional. Its `see` and `see_also` change those words, `marks` [cha
 | `:oxford` | 42–5 | 101–8 | 112–15 | 321–8 |
 | `:minimal` | 42–5 | 101–8 | 112–5 | 321–8 |
 
+## Folding
+A lone subentry is folded into its heading, unless that heading has pages or pointers of its own. This happens at every level, and a cross-reference names a folded entry as it's printed.
+
+Commas usually join the folded headings. But pages follow commas too, so colons join them if a subheading could be taken for pages, with or without a mark.
+
+| Recorded on page 5 | Printed |
+|-|-|
+| `["bread", "rye"]` | `bread, rye, 5` |
+| `["bread", "rye", "dark"]` | `bread, rye, dark, 5` |
+| `["Apollo", "11"]` | `Apollo: 11, 5` |
+| `["war", "1914–18"]` | `war: 1914–18, 5` |
+| `["orbitals", "4f"]` | `orbitals: 4f, 5` |
+| `["drill", "1,200 rpm"]` | `drill, 1,200 rpm, 5` |
+
+The marks f and t count for that in every style. [Marks that you choose](#choosing-the-marks) count too, but only in their own style, so with "fig" for figures you get `orbitals: 4fig, 5`. In `index.entries`, an entry's `heading` is always folded as for f and t. NOTES.md says exactly which subheadings could be taken for pages.
+
+A folded entry may print like another heading: `["bread", "rye"]` and `["bread, rye"]` are two entries that can both say `bread, rye`. Record both the same way if they're one term, and otherwise reword one.
+
 ## Figures, tables and notes
+A mark after the page says that a term is in a figure, a table or a note. The usual marks for figures and tables are f and t.
+
 | | Main pages | Front matter |
 |-|-|-|
 | Figure | 12f, 12–14f | xi f |
@@ -109,8 +136,6 @@ A mark is letters of any script and case, with their accents, and it prints as y
 | `:used_for_notes(mark)` | It's "n", so `12n` could be a note. |
 | `:used_for_both(mark)` | Figures and tables would have the same mark. That includes `Marks(figures: "t")`, since tables keep their t. |
 
-A folded subheading that looks like a page with one of your marks gets a colon in that style, as in `orbitals: 4fig, 5`.
-
 ## Sort orders
 `word_by_word` puts "New York" before "Newark", and `letter_by_letter` puts it after. Both ignore case, accents and most punctuation, and put "M3" before "M12", "950" before "1,200" and "B₂" before "B₁₂". A styled letter such as ℝ or ℓ counts as its plain one. For another alphabet or rule, pass any function that gives a heading its letter and a key to sort by:
 
@@ -123,15 +148,16 @@ expect without_article("The Hague") == SortKey { letter: "H", key: "hague" }
 ```
 
 ## Limits
+There's also a limit to [folding](#folding), which is given above.
+
 - A point divides a number, as in a version, so "1.5 mm" sorts before "1.25 mm". Give decimals the same number of places, as in "1.50 mm", or pass your own order.
 - Fractions aren't in order of value, so "1/2 inch" sorts before "1/4 inch", and "1¾ inch" before "1⅛ inch". Write them as decimals with the same number of places, as in "0.50 inch" and "0.25 inch", or pass your own order.
 - Greek letters are filed after Z, so "α-helix" is under a Greek Α that looks like a second A. Spell the letter out, as in "alpha-helix", or pass an order that does, such as `heading => word_by_word(heading.replace("α", "alpha"))`.
 - Plain text can't know the direction of its page, so on a left-to-right one, a Hebrew or Arabic heading or mark can turn round the pages after it. Use the HTML. Or else put U+2068 before such a heading and U+2069 after it, wherever you record it or point to it, and choose left-to-right marks.
 - The stop before "See" is only left out after ".", "?" or "!", and any of the closing quotation marks ”, ’, », " and ' straight after that. So other endings get one too many, as in `„Warum?“. See`, `« Pourquoi ? ». See` and `なぜ？. See`. End the heading in one of the listed ways, or replace `？. See` with `？ See`, for instance, in the printed text.
-- A folded entry may print like another heading: `["bread", "rye"]` and `["bread, rye"]` are two entries that can both say `bread, rye`. Record both the same way if they're one term, and otherwise reword one.
 - A heading that ends with a number prints as you gave it, so "Paris, 1919" on page 4 gives `Paris, 1919, 4`. The same goes for a mark, as in "orbitals, 4f". Write "Paris (1919)", or make the end a subheading.
 - Spellings that differ by an apostrophe, a hyphen, a ligature or a direction mark are different terms, as "O'Brien" and "O’Brien" are. Choose one spelling, and convert the others before you record them or point to them.
-- Marks are told apart by their characters, so a Latin "T" and a Cyrillic "Т" are accepted together, though they look alike.
+- Marks are told apart by their characters, so a Latin "T" and a Cyrillic "Т" are accepted together, though they look alike. Choose marks that a reader can tell apart.
 - A CJK compatibility ideograph in a heading, such as U+FA19, prints as its ordinary form, which some fonts draw differently. To keep the variant, write the ordinary one with its variation selector, here U+795E U+FE00.
 
 ## What's proved
@@ -166,8 +192,9 @@ The proofs cover what you record and the data in `index.entries`. Printing that 
 It's also proved that the package's own code doesn't panic, and that its loops end. What's said of `build` and its entries holds for any sort order that only computes its answer, and has no effects such as printing or reading a file. The proofs take Stet's libraries on trust, and don't rule out a panic in those or in your sort order, or running out of memory.
 
 ## What's only tested
+These jobs are tested, and not proved:
 - Tidying a term's spelling, which decides whether two spellings are one term, and that it doesn't change what a heading shows. That's tried on every character, by Unicode's rule for which spellings look the same.
-- Telling which folded subheadings could be taken for pages, figures, tables or notes, with the usual marks or the style's, and so get a colon, as in `Apollo: 11, 42` and `orbitals: 4f, 5`. That's tried with every dash, and with the digits of every script.
+- Telling which folded subheadings could be taken for pages, with the usual marks or the style's, and so get a colon. That's tried with every dash, and with the digits of every script.
 - The keys and letters that the two built-in orders give, including that numbers go by their values with or without thousands commas, that superscripts and subscripts do too, and that each styled form of A to Z counts as that letter.
 - That right-to-left text in HTML is isolated from the pages beside it. The tests read the markup, and don't run a browser.
 - Which error a refusal gives, and which pointers or mark it names.
@@ -175,4 +202,24 @@ It's also proved that the package's own code doesn't panic, and that its loops e
 - Each convention's choice of digits, and Roman numerals.
 - Laying the entries out as text and HTML, including the stop before "See", the names in cross-references and where links lead. So it's tested that the two have the same wording in every style, and that a style with no marks prints f and t.
 
-tests/model.tests compares whole indexes with a plain indexer's, in several orders and styles, with and without chosen marks, and follows each link in their HTML. tests/read_back.tests reads the pages, figures, tables and notes back from printed lines, tests/headings.tests and tests/stops.tests read back the headings and the stops, and tests/direction.tests tries each character for whether it's isolated. test/large.stet indexes 500,000 occurrences in the text, and as many in figures, tables and notes, in a second or two. test/as_a_user.sh adds the package to a new program, checks that it isn't warned of guards or loops, and releases that program.
+## Working on the package
+`stet prove --thorough` checks the proofs, and `stet test --thorough --scripts` runs all the tests. NOTES.md has the rules that must always hold, and the finer ones that this page leaves out.
+
+bookindex.stet has all that a user can call, and the modules in src/ do the work. Their lemmas are in proofs/ and src/proofs/.
+
+| Job | Modules |
+|-|-|
+| Checking what a caller gives | terms, locators and marks |
+| Merging pages into ranges | ranges and runs |
+| Sorting | ordering sorts by any order, and alphabet has the two built-in ones |
+| Nesting and folding | outline makes the entries, and lookalikes tells what could be taken for pages |
+| Following pointers | pointers and chains, whose claims are judged by reading |
+| Printing | printing, numbering and direction |
+
+A module's own tests are beside it. Those in tests/ use the package as a caller would, with a file for each subject, and share the helpers in printed.tests and chars.tests.
+- tests/model.tests compares whole indexes with a plain indexer's, in several orders and styles, with and without chosen marks, and follows each link in their HTML.
+- tests/read_back.tests reads the pages, figures, tables and notes back from printed lines.
+- test/large.stet indexes 500,000 occurrences in the text, and as many in figures, tables and notes, in a second or two.
+- test/as_a_user.sh adds the package to a new program, checks that it isn't warned of guards or loops, and releases that program.
+
+The spec functions, the plain indexer, and the tests' readers and lists of characters may look like copies of the code that they check. Keep them apart from it, or one slip would change both.
