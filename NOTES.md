@@ -32,6 +32,7 @@ These are the ones that neither SPEC.md nor README.md gives.
 ### Marks
 - A mark's letters may have vowel signs, but not an enclosing sign. Joiners, variation selectors and Hangul fillers count as invisible, and are refused.
 - Case tells marks apart, f and t may be swapped, and nn is allowed, since a note never prints as a bare `45nn`.
+- Merging, shortening and the order of a list don't depend on the marks.
 - A main discussion's asterisks or bold type enclose its mark. In HTML, a note's mark is upright.
 
 ### Folding

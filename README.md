@@ -101,7 +101,7 @@ A mark after the page says that a term is in a figure, a table or a note. The us
 | Numbered note | 45n3 | xii n3 |
 | Joined notes | 45nn3–5 | xii nn3–5 |
 
-Each kind merges only with its own, and notes join only if they're on one page and have consecutive numbers. An entry lists them all together by first page, as in `pump, 12–15, 12–13f, 12t, 14n2, 20f`. They all count as pages for pointers.
+Each kind merges only with its own, and notes join only if they're on one page and have consecutive numbers. An entry lists them all together by first page, as in `pump, 12–15, 12–13f, 12t, 14n2, 20f`. They all count as pages wherever a rule asks whether an entry has pages, as those for pointers and folding do.
 
 ### Choosing the marks
 A style can give the mark for figures, for tables or for both. One that you leave out stays f or t, and one index can be printed in several styles.
@@ -148,8 +148,7 @@ expect without_article("The Hague") == SortKey { letter: "H", key: "hague" }
 ```
 
 ## Limits
-There's also a limit to [folding](#folding), which is given above.
-
+These are the package's limits, each with what to do about it. One more is under [Folding](#folding).
 - A point divides a number, as in a version, so "1.5 mm" sorts before "1.25 mm". Give decimals the same number of places, as in "1.50 mm", or pass your own order.
 - Fractions aren't in order of value, so "1/2 inch" sorts before "1/4 inch", and "1¾ inch" before "1⅛ inch". Write them as decimals with the same number of places, as in "0.50 inch" and "0.25 inch", or pass your own order.
 - Greek letters are filed after Z, so "α-helix" is under a Greek Α that looks like a second A. Spell the letter out, as in "alpha-helix", or pass an order that does, such as `heading => word_by_word(heading.replace("α", "alpha"))`.
@@ -213,7 +212,7 @@ bookindex.stet has all that a user can call, and the modules in src/ do the work
 | Merging pages into ranges | ranges and runs |
 | Sorting | ordering sorts by any order, and alphabet has the two built-in ones |
 | Nesting and folding | outline makes the entries, and lookalikes tells what could be taken for pages |
-| Following pointers | pointers and chains, whose claims are judged by reading |
+| Following pointers | pointers and chains follow them, and reading has the definitions that their claims use |
 | Printing | printing, numbering and direction |
 
 A module's own tests are beside it. Those in tests/ use the package as a caller would, with a file for each subject, and share the helpers in printed.tests and chars.tests.
